@@ -1,0 +1,20 @@
+# Notes
+
+## Open questions about the spec
+- **Is a station its own neighbor?** Taken as no: `within` covers the other stations. A trigger can
+  add the station's own count, as in `bikes + sum(bikes within 500m)`.
+- **What is a division by zero, or the minimum or maximum of no stations?** The spec has only three
+  outcomes, and an uncertain one has to name offline stations. So such a number has no value, and
+  every comparison with it is false. `not` makes that true, so `not (min(…) < 3)` fires at a station
+  with no neighbors, where `min(…) >= 3` is quiet.
+- **What is quiet?** Taken as the mirror of fired: the condition is false for every possible count.
+
+## Rules that must always hold
+1. A van is never sent on a guess: a trigger fires only if its condition holds for every count that
+   the offline stations could have.
+2. A need is never hidden: a trigger is quiet only if its condition fails for every such count.
+3. Putting `not` before an uncertain condition leaves it uncertain.
+4. An offline station doesn't block a trigger when the known counts already settle the comparison.
+5. An uncertain result names the stations behind it: at least one, all of them offline, and every
+   one whose count could change the answer.
+6. A mistake in either file is reported with its line, and no trigger gets a result.
