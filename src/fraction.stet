@@ -1,0 +1,100 @@
+// Exact fractions of any size, so that rounding or overflow never decides a trigger.
+import big { Integer }
+import ./ratio { Ratio }
+
+// Always in lowest terms, so `==` compares values.
+pub type Fraction { numerator: Integer, denominator: Integer }
+  claim @denominator.value() > 0
+
+pub spec fn Fraction.exact(self) -> Ratio {
+  Ratio { top: @numerator.value(), bottom: @denominator.value() }
+}
+
+pub fn Fraction.whole(number: Int) -> Fraction {
+  claim result.exact() == ratio.whole(number)
+
+  Fraction { numerator: Integer.from_int(number), denominator: Integer.from_int(1) }
+}
+
+// Reads digits with an optional fractional part, such as "12" or "0.25".
+pub fn Fraction.read(text: Str) -> Fraction? {
+  (whole, after_point) = text.cut('.')
+  if whole.is_empty() or after_point == "" { return none }
+  decimals = after_point else ""
+  digits = whole + decimals
+  numerator = try big.Nat.parse_decimal(digits, max_digits: digits.size)
+  scale = Integer.from_int(10).pow(decimals.size)
+  if scale.sign() <= 0 { panic("a power of ten is positive") }
+  reduced(numerator.to_integer(), scale)
+}
+
+fn reduced(take numerator: Integer, take denominator: Integer) -> Fraction {
+  proved require denominator.value() > 0
+  claim result.exact().equals(Ratio { top: old numerator.value(), bottom: old denominator.value() })
+
+  if denominator.to_int() == 1 { return Fraction { numerator, denominator } }
+  common = numerator.magnitude.gcd(denominator.magnitude).to_integer()
+  Fraction {
+    numerator: exact_quotient(numerator, common),
+    denominator: exact_quotient(denominator, common),
+  }
+}
+
+// The library doesn't prove its gcd, so this checks that it really divides.
+fn exact_quotient(number: Integer, divisor: Integer) -> Integer {
+  claim divisor.value() > 0 and result.value() * divisor.value() == number.value()
+
+  division = number.div_rem_floor(divisor) else panic("a gcd isn't zero")
+  if divisor.sign() < 0 or not division.remainder.is_zero() { panic("a gcd divides its numbers") }
+  division.quotient
+}
+
+// Returns -1, 0 or 1.
+pub fn Fraction.sign(self) -> Int {
+  claim result == @exact().sign()
+
+  @numerator.sign()
+}
+
+pub fn Fraction.at_most(self, other: Fraction) -> Bool {
+  claim result == @exact().at_most(other.exact())
+
+  @numerator.mul(other.denominator).compare(other.numerator.mul(@denominator)) <= 0
+}
+
+pub fn Fraction.plus(self, other: Fraction) -> Fraction {
+  claim result.exact().equals(@exact().plus(other.exact()))
+
+  numerator = @numerator.mul(other.denominator).add(other.numerator.mul(@denominator))
+  reduced(numerator, @denominator.mul(other.denominator))
+}
+
+pub fn Fraction.times(self, other: Fraction) -> Fraction {
+  claim result.exact().equals(@exact().times(other.exact()))
+
+  reduced(@numerator.mul(other.numerator), @denominator.mul(other.denominator))
+}
+
+// Returns none for zero.
+pub fn Fraction.reciprocal(self) -> Fraction? {
+  claim (result is none) == (@exact().reciprocal() is none)
+  claim if result is some(inverse) { @exact().reciprocal() == inverse.exact() }
+
+  match @sign() {
+    0 => none
+    1 => Fraction { numerator: @denominator, denominator: @numerator }
+    else => Fraction { numerator: @denominator.neg(), denominator: @numerator.neg() }
+  }
+}
+
+pub fn Fraction.lesser(self, other: Fraction) -> Fraction {
+  claim result.exact() == @exact().lesser(other.exact())
+
+  if @at_most(other) { self } else { other }
+}
+
+pub fn Fraction.greater(self, other: Fraction) -> Fraction {
+  claim result.exact() == @exact().greater(other.exact())
+
+  if @at_most(other) { other } else { self }
+}
