@@ -1,0 +1,133 @@
+// Interval arithmetic. Each operation's result holds every value that the operation could give.
+import ./fraction { Fraction }
+import ./ratio { Ratio }
+
+// What's known about a number. A number has no value if, for example, it divides by zero.
+pub type Range =
+  | between(low: Fraction, high: Fraction)
+  | no_value
+  | anything  // It may have any value, or none.
+
+pub spec fn Range.holds(self, value: Ratio?) -> Bool {
+  match self {
+    :between(low, high) => value is some(x) and low.exact().at_most(x) and x.at_most(high.exact())
+    :no_value => value is none
+    :anything => true
+  }
+}
+
+pub type Operator = plus | times | lesser | greater
+
+pub spec fn Operator.apply(self, left: Ratio?, right: Ratio?) -> Ratio? {
+  x = try left
+  y = try right
+  match self {
+    :plus => x.plus(y)
+    :times => x.times(y)
+    :lesser => x.lesser(y)
+    :greater => x.greater(y)
+  }
+}
+
+pub spec fn reciprocal_of(value: Ratio?) -> Ratio? { (try value).reciprocal() }
+
+pub fn Range.exactly(value: Fraction) -> Range { :between(value, value) }
+
+// Whether nothing is left to learn about the number.
+pub fn Range.is_known(self) -> Bool {
+  match self {
+    :between(low, high) => low == high
+    :no_value => true
+    :anything => false
+  }
+}
+
+pub fn Range.combine(self, operator: Operator, other: Range) -> Range {
+  claim every x: Ratio? {
+    every y: Ratio? {
+      if @holds(x) and other.holds(y) { result.holds(operator.apply(x, y)) }
+    }
+  }
+
+  if self is :no_value or other is :no_value { return :no_value }
+  :between(low, high) = self else return :anything
+  :between(other_low, other_high) = other else return :anything
+  (result_low, result_high) = match operator {
+    :plus => sum_bounds(low, high, other_low, other_high)
+    :times => product_bounds(low, high, other_low, other_high)
+    :lesser => (low.lesser(other_low), high.lesser(other_high))
+    :greater => (low.greater(other_low), high.greater(other_high))
+  }
+
+  :between(result_low, result_high)
+}
+
+pub fn Range.reciprocal(self) -> Range {
+  claim every x: Ratio? {
+    if @holds(x) { result.holds(reciprocal_of(x)) }
+  }
+
+  :between(low, high) = self else return self
+  if low.sign() != high.sign() { return :anything }
+  from = high.reciprocal() else return :no_value
+  to = low.reciprocal() else return :no_value
+  prove every x: Ratio {
+    if lies(x, low, high) { x.reciprocal() is some(inverse) and lies(inverse, from, to) }
+  } by {
+    ratio.reciprocal_reverses_order(low.exact(), x)
+    ratio.reciprocal_reverses_order(x, high.exact())
+  }
+
+  :between(from, to)
+}
+
+spec fn lies(x: Ratio, low: Fraction, high: Fraction) -> Bool {
+  low.exact().at_most(x) and x.at_most(high.exact())
+}
+
+fn sum_bounds(a: Fraction, b: Fraction, c: Fraction, d: Fraction) -> (Fraction, Fraction) {
+  claim every x: Ratio {
+    every y: Ratio {
+      if lies(x, a, b) and lies(y, c, d) { lies(x.plus(y), result.0, result.1) }
+    }
+  } by {
+    ratio.plus_keeps_order(a.exact(), c.exact(), x, y)
+    ratio.plus_keeps_order(x, y, b.exact(), d.exact())
+  }
+
+  (a.plus(c), b.plus(d))
+}
+
+fn scaled_bounds(factor: Fraction, low: Fraction, high: Fraction) -> (Fraction, Fraction) {
+  claim every x: Ratio {
+    if lies(x, low, high) { lies(factor.exact().times(x), result.0, result.1) }
+  } by {
+    ratio.times_follows_sign(factor.exact(), low.exact(), x)
+    ratio.times_follows_sign(factor.exact(), x, high.exact())
+  }
+
+  if factor.sign() >= 0 {
+    (factor.times(low), factor.times(high))
+  } else {
+    (factor.times(high), factor.times(low))
+  }
+}
+
+// A product is at its least and its greatest where both factors are at an end of their ranges.
+fn product_bounds(a: Fraction, b: Fraction, c: Fraction, d: Fraction) -> (Fraction, Fraction) {
+  claim every x: Ratio {
+    every y: Ratio {
+      if lies(x, a, b) and lies(y, c, d) { lies(x.times(y), result.0, result.1) }
+    }
+  } by {
+    ratio.times_follows_sign(y, a.exact(), x)
+    ratio.times_follows_sign(y, x, b.exact())
+    ratio.times_commutes(y, x)
+    ratio.times_commutes(y, a.exact())
+    ratio.times_commutes(y, b.exact())
+  }
+
+  (low_by_a, high_by_a) = scaled_bounds(a, c, d)
+  (low_by_b, high_by_b) = scaled_bounds(b, c, d)
+  (low_by_a.lesser(low_by_b), high_by_a.greater(high_by_b))
+}
