@@ -1,0 +1,130 @@
+// A trigger's condition at one station, written in terms of the counts that aren't known.
+import ./fraction { Fraction }
+import ./range { Operator, Range }
+import ./ratio { Ratio }
+
+// The bikes that a station may hold, with both ends included.
+pub data Span { low: Int, high: Int } where 0 <= low <= high
+
+pub type Term =
+  | constant(Fraction)
+  | no_value
+  | bikes(station: Size)
+  | reciprocal(Term)
+  | combined(Operator, Term, Term)
+
+pub type Formula =
+  | compared(Comparison, Term)  // The term is compared with zero.
+  | negated(Formula)
+  | both(Formula, Formula)
+  | either(Formula, Formula)
+
+pub type Comparison = less | at_most | equal | unequal | at_least | greater
+
+// Whether `counts` has a possible number of bikes for each station.
+pub spec fn fits(counts: [Int], spans: [Span]) -> Bool {
+  counts.size == spans.size
+    and every i in 0..spans.size { spans[i].low <= counts[i] <= spans[i].high }
+}
+
+// What a term means, once every station's count is given.
+pub spec fn Term.value(self, counts: [Int]) -> Ratio? {
+  match self {
+    :constant(number) => number.exact()
+    :no_value => none
+    :bikes(station) => ratio.whole(try counts.get(station))
+    :reciprocal(inner) => range.reciprocal_of(inner.value(counts))
+    :combined(operator, left, right) => operator.apply(left.value(counts), right.value(counts))
+  }
+}
+
+// What a formula means, once every station's count is given.
+pub spec fn Formula.is_true(self, counts: [Int]) -> Bool {
+  match self {
+    :compared(comparison, term) => comparison.is_true(term.value(counts))
+    :negated(inner) => not inner.is_true(counts)
+    :both(left, right) => left.is_true(counts) and right.is_true(counts)
+    :either(left, right) => left.is_true(counts) or right.is_true(counts)
+  }
+}
+
+pub spec fn Comparison.is_true(self, value: Ratio?) -> Bool {
+  number = value else return false
+  match self {
+    :less => number.top < 0
+    :at_most => number.top <= 0
+    :equal => number.top == 0
+    :unequal => number.top != 0
+    :at_least => number.top >= 0
+    :greater => number.top > 0
+  }
+}
+
+pub fn Term.range(self, spans: [Span]) -> Range {
+  claim every counts: List<Int> {
+    if fits(counts, spans) { result.holds(@value(counts)) }
+  }
+
+  match self {
+    :constant(number) => Range.exactly(number)
+    :no_value => :no_value
+    :bikes(station) =>
+      :between(Fraction.whole(spans[station].low), Fraction.whole(spans[station].high))
+    :reciprocal(inner) => inner.range(spans).reciprocal()
+    :combined(operator, left, right) => left.range(spans).combine(operator, right.range(spans))
+  }
+}
+
+// Returns the formula's answer if the ranges of its terms settle it. This treats each mention of a
+// station as a separate unknown, so it may return none where the answer is in fact certain.
+pub fn Formula.estimate(self, spans: [Span]) -> Bool? {
+  claim if result is some(answer) {
+    every counts: List<Int> {
+      if fits(counts, spans) { @is_true(counts) == answer }
+    }
+  }
+
+  match self {
+    :compared(comparison, term) => comparison.estimate(term.range(spans))
+    :negated(inner) => not (try inner.estimate(spans))
+    :both(left, right) => join(left.estimate(spans), right.estimate(spans), decisive: false)
+    :either(left, right) => join(left.estimate(spans), right.estimate(spans), decisive: true)
+  }
+}
+
+// One side that gives the decisive answer is enough, whatever the other gives.
+fn join(left: Bool?, right: Bool?, decisive: Bool) -> Bool? {
+  if left == decisive or right == decisive { return decisive }
+  if left is none or right is none { none } else { not decisive }
+}
+
+// Returns the answer if it's the same throughout the range.
+pub fn Comparison.estimate(self, values: Range) -> Bool? {
+  claim if result is some(answer) {
+    every value: Ratio? {
+      if values.holds(value) { @is_true(value) == answer }
+    }
+  }
+
+  match values {
+    :no_value => false
+    :anything => none
+    :between(low, high) => {
+      answer = @accepts(low.sign())
+      crosses_zero = low.sign() < 0 and high.sign() > 0
+      if @accepts(high.sign()) != answer or (crosses_zero and @accepts(0) != answer) { return none }
+      answer
+    }
+  }
+}
+
+fn Comparison.accepts(self, sign: Int) -> Bool {
+  match self {
+    :less => sign < 0
+    :at_most => sign <= 0
+    :equal => sign == 0
+    :unequal => sign != 0
+    :at_least => sign >= 0
+    :greater => sign > 0
+  }
+}

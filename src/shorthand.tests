@@ -1,0 +1,15 @@
+// Short ways for tests to write formulas.
+import ./formula { Comparison, Formula, Span, Term }
+import ./fraction { Fraction }
+
+pub fn number(value: Int) -> Term { :constant(Fraction.whole(value)) }
+pub fn plus(left: Term, right: Term) -> Term { :combined(:plus, left, right) }
+pub fn times(left: Term, right: Term) -> Term { :combined(:times, left, right) }
+
+pub fn compare(term: Term, comparison: Comparison, limit: Int) -> Formula {
+  :compared(comparison, plus(term, number(-limit)))
+}
+
+pub fn offline(capacities: [Int]) -> List<Span> {
+  capacities.map(capacity => Span { low: 0, high: capacity })
+}
