@@ -1,0 +1,36 @@
+import ./shorthand { compare, number, offline, plus, times }
+
+test "stations are named once each, in order" {
+  total = plus(plus(:bikes(2), :bikes(0)), :bikes(2))
+  expect stations_behind(compare(total, :less, 5), offline([9, 9, 9])) == [0, 2]
+}
+
+test "a settled part names nobody" {
+  settled = compare(:bikes(0), :greater, 9)
+  open = compare(:bikes(1), :less, 5)
+  expect stations_behind(:either(settled, open), offline([9, 9])) == [1]
+  expect stations_behind(:both(settled, open), offline([9, 9])) == []
+}
+
+test "a count that's known or multiplied by zero isn't named" {
+  total = plus(plus(:bikes(0), times(number(0), :bikes(1))), :bikes(2))
+  expect stations_behind(compare(total, :less, 5), offline([0, 9, 9])) == [2]
+}
+
+test "a station that's too small to matter to a maximum isn't named" {
+  most = Term.combined(:greater, :bikes(0), :bikes(1))
+  spans = offline([12, 20])
+  expect stations_behind(compare(most, :greater, 12), spans) == [1]
+  expect stations_behind(compare(most, :at_least, 12), spans) == [0, 1]
+  expect stations_behind(compare(times(number(-2), most), :less, -24), spans) == [1]
+  expect stations_behind(compare(times(number(-2), most), :at_most, -24), spans) == [0, 1]
+}
+
+test "a station that can't beat a known count isn't named" {
+  most = Term.combined(:greater, :bikes(0), number(12))
+  expect stations_behind(compare(times(most, :bikes(1)), :less, 30), offline([12, 9])) == [1]
+}
+
+test "a divisor that may be zero is named" {
+  expect stations_behind(compare(:reciprocal(:bikes(0)), :greater, 0), offline([9])) == [0]
+}
