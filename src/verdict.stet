@@ -1,0 +1,102 @@
+// Decides whether a formula is true for all of the possible counts, for none, or for some.
+import ./blame
+import ./formula { Formula, Span, fits }
+
+pub type Verdict = fired | quiet | uncertain(Doubt)
+
+pub data Doubt {
+  stations: List<Size>,
+  gave_up: Bool,  // The search ran out of effort, so the answer might be certain after all.
+} where stations.size > 0
+
+// The search may split its ranges this many times, divided by the number of stations in doubt,
+// since each of those makes a step slower. That's enough for every combination of three stations
+// with 20 docks.
+pub const default_effort = 30_000
+
+pub spec fn is_always(formula: Formula, spans: [Span], answer: Bool) -> Bool {
+  every counts: List<Int> {
+    if fits(counts, spans) { formula.is_true(counts) == answer }
+  }
+}
+
+pub fn decide(formula: Formula, spans: [Span], effort: Size = default_effort) -> Verdict {
+  claim if result is :fired { is_always(formula, spans, true) }
+  claim if result is :quiet { is_always(formula, spans, false) }
+  claim if result is :uncertain(doubt) { blame.are_unknown(doubt.stations, spans) }
+
+  // Unless it says that it gave up, no certain answer was there to be found.
+  claim if result is :uncertain(doubt) and not doubt.gave_up {
+    not is_always(formula, spans, true) and not is_always(formula, spans, false)
+  }
+
+  if formula.estimate(spans) is some(answer) { return certain(answer) }
+  stations = blame.stations_behind(formula, spans)
+  if stations.is_empty() { panic("only an unknown count can leave a formula unsettled") }
+
+  // Most uncertain formulas differ between all stations empty and all full, and need no search.
+  when_empty = answer_for(formula, spans.map(span => span.low), spans)
+  when_full = answer_for(formula, spans.map(span => span.high), spans)
+  if when_empty != when_full { return :uncertain(Doubt { stations, gave_up: false }) }
+
+  var splits_left: Size = effort / stations.size
+  match search(formula, spans, when_empty, edit splits_left) {
+    :no_exception => certain(when_empty)
+    :exception => :uncertain(Doubt { stations, gave_up: false })
+    :gave_up => :uncertain(Doubt { stations, gave_up: true })
+  }
+}
+
+fn certain(answer: Bool) -> Verdict {
+  if answer { :fired } else { :quiet }
+}
+
+// The formula's answer for one choice of counts.
+fn answer_for(formula: Formula, counts: [Int], spans: [Span]) -> Bool {
+  proved require fits(counts, spans)
+  claim not is_always(formula, spans, not result)
+
+  exact = counts.map(count => Span { low: count, high: count })
+  prove fits(counts, exact)
+  formula.estimate(exact) else panic("known counts settle any formula")
+}
+
+type Finding = no_exception | exception | gave_up
+
+// Looks for counts at which the formula doesn't give the expected answer. It halves one station's
+// range at a time, until the estimate is settled in each piece.
+fn search(formula: Formula, spans: [Span], expected: Bool, edit splits_left: Size) -> Finding {
+  claim if result is :no_exception { is_always(formula, spans, expected) }
+  claim if result is :exception { not is_always(formula, spans, expected) }
+
+  if formula.estimate(spans) is some(answer) {
+    prove fits(spans.map(span => span.low), spans)
+    return if answer == expected { :no_exception } else { :exception }
+  }
+
+  if splits_left == 0 { return :gave_up }
+  splits_left -= 1
+  station = blame.stations_behind(formula, spans).max_by(at => spans[at].high - spans[at].low)
+    else panic("only an unknown count can leave a formula unsettled")
+  (lower, upper) = halves(spans, station)
+  finding = search(formula, lower, expected, edit splits_left)
+  if finding is :no_exception {
+    search(formula, upper, expected, edit splits_left)
+  } else {
+    finding
+  }
+}
+
+fn halves(spans: [Span], station: Size) -> (List<Span>, List<Span>) {
+  proved require station < spans.size and spans[station].low < spans[station].high
+  claim every counts: List<Int> {
+    fits(counts, spans) == (fits(counts, result.0) or fits(counts, result.1))
+  }
+
+  span = spans[station]
+  middle = span.low + (span.high - span.low) / 2
+  var lower = copy spans, upper = copy spans
+  lower[station] = Span { low: span.low, high: middle }
+  upper[station] = Span { low: middle + 1, high: span.high }
+  (lower, upper)
+}
