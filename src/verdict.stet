@@ -20,15 +20,53 @@ pub spec fn is_always(formula: Formula, spans: [Span], answer: Bool) -> Bool {
   }
 }
 
-pub fn decide(formula: Formula, spans: [Span], effort: Size = default_effort) -> Verdict {
-  claim if result is :fired { is_always(formula, spans, true) }
-  claim if result is :quiet { is_always(formula, spans, false) }
-  claim if result is :uncertain(doubt) { blame.are_unknown(doubt.stations, spans) }
-
-  // Unless it says that it gave up, no certain answer was there to be found.
-  claim if result is :uncertain(doubt) and not doubt.gave_up {
-    not is_always(formula, spans, true) and not is_always(formula, spans, false)
+// A verdict never says more than is true, and unless it gave up, it says no less.
+pub spec fn Verdict.is_right(self, formula: Formula, spans: [Span]) -> Bool {
+  match self {
+    :fired => is_always(formula, spans, true)
+    :quiet => is_always(formula, spans, false)
+    :uncertain(doubt) => blame.are_unknown(doubt.stations, spans)
+      and (doubt.gave_up
+        or not (is_always(formula, spans, true) or is_always(formula, spans, false)))
   }
+}
+
+pub fn decide(formula: Formula, spans: [Span], effort: Size = default_effort) -> Verdict {
+  claim result.is_right(formula, spans)
+
+  // A formula and its negation share one search, so that it can't give up on just one of them.
+  (core, is_negated) = without_negations(formula)
+  verdict = examine(core, spans, effort)
+  match verdict {
+    :fired => certain(not is_negated)
+    :quiet => certain(is_negated)
+    :uncertain(_) => verdict
+  }
+}
+
+pub proof fn negation_keeps_doubt(formula: Formula, spans: [Span], effort: Size) {
+  claim if decide(formula, spans, effort) is :uncertain(doubt) {
+    decide(:negated(formula), spans, effort) == :uncertain(doubt)
+  }
+}
+
+fn without_negations(formula: Formula) -> (Formula, Bool) {
+  claim result.0 == core_of(formula)
+  claim every counts: List<Int> {
+    formula.is_true(counts) == (result.0.is_true(counts) != result.1)
+  }
+
+  :negated(inner) = formula else return (formula, false)
+  (core, is_negated) = without_negations(inner)
+  (core, not is_negated)
+}
+
+spec fn core_of(formula: Formula) -> Formula {
+  if formula is :negated(inner) { core_of(inner) } else { formula }
+}
+
+fn examine(formula: Formula, spans: [Span], effort: Size) -> Verdict {
+  claim result.is_right(formula, spans)
 
   if formula.estimate(spans) is some(answer) { return certain(answer) }
   stations = blame.stations_behind(formula, spans)
