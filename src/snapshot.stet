@@ -1,0 +1,108 @@
+// The stations, as a CSV file describes them at one moment.
+import csv
+import unicode
+import ./formula { Span }
+import ./place { Latitude, Longitude, Place }
+
+pub type Count = Int where it >= 0
+
+// `bikes` is none while the station is offline.
+pub data Station { name: Text, place: Place, capacity: Count, bikes: Count? }
+  where (bikes else 0) <= capacity
+
+pub type Snapshot { pub readonly stations: List<Station>, by_name: Map<Text, Size> }
+
+pub data Mistake { line: Int, message: Text }
+
+const columns: List<Text> = ["name", "latitude", "longitude", "capacity", "bikes"]
+
+pub fn read(text: Str) -> Snapshot {
+  read_rows(text) catch csv.ParseError(e) {
+    fail Mistake { line: e.line, message: "{e.kind.message()}" }
+  }
+}
+
+fn read_rows(text: Str) -> Snapshot {
+  var rows = csv.named_reader(text, ',')
+  rows.rename_columns(name => name.trim().lower_ascii())
+  if columns.first_where(column => not rows.names.has(column)) is some(missing) {
+    fail mistake(rows, "the header has no `{missing}` column. It needs {columns.join(", ")}")
+  }
+
+  var stations = List<Station>(), by_name = Map<Text, Size>()
+  while rows.next() {
+    station = read_station(rows)
+    if by_name.has(station.name) { fail mistake(rows, "\"{station.name}\" is listed twice") }
+    by_name[station.name] = stations.size
+    stations.push(station)
+  }
+
+  Snapshot { stations, by_name }
+}
+
+fn read_station(row: csv.Reader) -> Station {
+  name = cell(row, "name")
+  if name.is_empty() { fail mistake(row, "the station has no name") }
+  latitude = cell(row, "latitude").to_float().map(degrees => Latitude.of(degrees))
+  longitude = cell(row, "longitude").to_float().map(degrees => Longitude.of(degrees))
+  some(some(north)) = latitude else fail bad_cell(row, "latitude", "a number from -90 to 90")
+  some(some(east)) = longitude else fail bad_cell(row, "longitude", "a number from -180 to 180")
+  place = Place { latitude: north, longitude: east }
+  capacity = read_count(cell(row, "capacity"))
+    else fail bad_cell(row, "capacity", "a whole number, 0 or more")
+  if cell(row, "bikes").equals_no_case_ascii("offline") {
+    return Station { name, place, capacity, bikes: none }
+  }
+
+  if read_count(cell(row, "bikes")) is some(bikes) and bikes <= capacity {
+    return Station { name, place, capacity, bikes }
+  }
+
+  fail bad_cell(row, "bikes", "`offline` or a whole number from 0 to the capacity, {capacity}")
+}
+
+fn read_count(text: Str) -> Count? { Count.of(try text.to_int()) }
+
+fn cell(row: csv.Reader, column: Str) -> Text {
+  unicode.trim(row.get(column) else panic("the header was checked"))
+}
+
+fn mistake(row: csv.Reader, message: Str) -> Mistake { Mistake { line: row.line, message } }
+
+fn bad_cell(row: csv.Reader, column: Str, wanted: Str) -> Mistake {
+  mistake(row, "{column} must be {wanted}, but it's \"{cell(row, column)}\"")
+}
+
+pub fn Snapshot.find(self, name: Str) -> Size? { @by_name.get(name) }
+
+// The other stations within a distance of this one.
+pub fn Snapshot.neighbors(self, center: Size, meters: F64) -> List<Size> {
+  here = @stations[center].place
+  var found = List<Size>()
+  for index, station in @stations {
+    if index != center and here.is_within(meters, station.place) { found.push(index) }
+  }
+
+  found
+}
+
+// The bikes that each station may hold.
+pub fn Snapshot.spans(self) -> List<Span> {
+  claim every counts: List<Int> { formula.fits(counts, result) == @allows(counts) }
+
+  @stations.map(station => match station.bikes {
+    some(bikes) => Span { low: bikes, high: bikes }
+    none => Span { low: 0, high: station.capacity }
+  })
+}
+
+// An offline station could hold anything from zero bikes to its capacity.
+pub spec fn Snapshot.allows(self, counts: [Int]) -> Bool {
+  counts.size == @stations.size and every i, station in @stations {
+    if station.bikes is some(bikes) {
+      counts[i] == bikes
+    } else {
+      0 <= counts[i] <= station.capacity
+    }
+  }
+}

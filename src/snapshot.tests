@@ -1,0 +1,48 @@
+const header = "name,latitude,longitude,capacity,bikes\n"
+
+fn problem(text: Str) -> Text {
+  _ = read(text) catch e { return "{e.line}: {e.message}" }
+  "none"
+}
+
+test "an offline station spans its whole capacity" {
+  snapshot = read(header + "A,0,0,10,4\nB,0,0,15,offline\n")
+  expect snapshot.spans() == [Span { low: 4, high: 4 }, Span { low: 0, high: 15 }]
+}
+
+test "a spreadsheet's export is read" {
+  snapshot = read(
+    "\u{feff}Bikes, Name ,id,Capacity,Longitude,Latitude\r\n\r\nOFFLINE,\"5th, Main\",7, 9 ,2,1\r\n"
+  )
+  place = Place { latitude: 1.0, longitude: 2.0 }
+  expect snapshot.stations == [Station { name: "5th, Main", place, capacity: 9, bikes: none }]
+  expect snapshot.find("5th, Main") == 0
+  expect snapshot.find("5th") is none
+}
+
+test "neighbors are the other stations in reach" {
+  snapshot = read(header + "A,0,0,1,1\nB,0,0,1,1\nC,0.001,0,1,1\nD,0,0.002,1,1\n")
+  expect snapshot.neighbors(0, 0.0) == [1]
+  expect snapshot.neighbors(0, 112.0) == [1, 2]
+  expect snapshot.neighbors(3, 223.0) == [0, 1]
+}
+
+test "each mistake is reported with its line" {
+  expect problem(each("", "latitude,longitude,capacity,bikes\n"))
+    == "1: the header has no `name` column. It needs name, latitude, longitude, capacity, bikes"
+  expect problem(header + " ,0,0,1,1") == "2: the station has no name"
+  expect problem(header + "A,0,0,1,1\n\nA,1,1,1,1") == `4: "A" is listed twice`
+  expect problem(header + "A,91,0,1,1")
+    == `2: latitude must be a number from -90 to 90, but it's "91"`
+  expect problem(header + "A,0,nan,1,1")
+    == `2: longitude must be a number from -180 to 180, but it's "nan"`
+  expect problem(header + "A,0,0,-1,0")
+    == `2: capacity must be a whole number, 0 or more, but it's "-1"`
+  expect problem(header + "A,0,0,1").starts_with("2: ")
+}
+
+test "a count is never guessed" {
+  bikes = each("", "-1", "11", "1.5", "?", "99999999999999999999")
+  expect problem(header + "A,0,0,10,{bikes}")
+    == "2: bikes must be `offline` or a whole number from 0 to the capacity, 10, but it's \"{bikes}\""
+}
