@@ -1,0 +1,42 @@
+import ./parser
+import ./shorthand { compare, number }
+
+// These are on a line, 111 m apart.
+const stations = """
+  name,latitude,longitude,capacity,bikes
+  A,0.000,0,10,1
+  B,0.001,0,20,4
+  C,0.002,0,15,offline
+  """
+
+fn at_a(condition: Str) -> Translation {
+  city = snapshot.read(stations)
+  translate(parser.parse("trigger t at \"A\" when {condition}", city)[0].condition, 0, city)
+}
+
+fn is_worth(text: Str, value: Int) -> Bool {
+  at_a("{text} == 0").formula == :compared(:equal, number(value))
+}
+
+test "readings and arithmetic" {
+  expect is_worth("bikes + 10 * docks + 100 * capacity", 1091)
+  expect is_worth(`docks of "B" - capacity of "C"`, 1)
+  expect is_worth("10 - 3 - 2", 5)
+  expect is_worth("12 / 8 / 3 * -2", -1)
+}
+
+test "an aggregate looks at each neighbor in turn" {
+  expect is_worth("sum(1 within 100m)", 0)
+  expect is_worth("sum(bikes + docks within 1km)", 35)
+  expect is_worth("min(capacity within 1km)", 15)
+  expect is_worth("max(sum(capacity within 150m) within 150m)", 25)
+}
+
+test "an offline count stays unknown" {
+  expect at_a("sum(bikes within 1km) < 10").formula == compare(:bikes(2), :less, 6)
+}
+
+test "each reason for having no value is noted once" {
+  expect at_a("min(bikes within 5m) < max(bikes within 5m)").gaps == [:no_neighbors(0)]
+  expect at_a("sum(1 / (bikes - 4) within 1km) < 1").gaps == [:zero_divisor(1)]
+}
