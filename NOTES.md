@@ -18,3 +18,16 @@
 5. An uncertain result names the stations behind it: at least one, all of them offline, and every
    one whose count could change the answer.
 6. A mistake in either file is reported with its line, and no trigger gets a result.
+
+## Other rules
+- Results come in the order of the triggers, and then of the snapshot's stations.
+- Only the first mistake is reported, and the snapshot is checked before the triggers.
+- Naming a station that the snapshot lacks is a mistake, and so is using a trigger's name twice.
+- A trigger's name has letters, digits, `_` and `-`.
+- Station names match exactly, including case, once the spaces around a CSV cell are dropped. Column
+  names and `offline` may be in any case.
+- A blank count is a mistake, and isn't taken to mean offline. So is a count above the capacity.
+- An offline station with a capacity of 0 is known to be empty.
+- Distances are measured on a sphere with the Earth's mean radius, and aren't rounded.
+- A file with no triggers gives no results, and isn't a mistake.
+- A condition that's nested about 200 levels deep is refused, so that it can't overflow the stack.
