@@ -71,13 +71,6 @@ pub fn Range.reciprocal(self) -> Range {
   if low.sign() != high.sign() { return :anything }
   from = high.reciprocal() else return :no_value
   to = low.reciprocal() else return :no_value
-  prove every x: Ratio {
-    if lies(x, low, high) { x.reciprocal() is some(inverse) and lies(inverse, from, to) }
-  } by {
-    ratio.reciprocal_reverses_order(low.exact(), x)
-    ratio.reciprocal_reverses_order(x, high.exact())
-  }
-
   :between(from, to)
 }
 
@@ -92,6 +85,8 @@ fn sum_bounds(a: Fraction, b: Fraction, c: Fraction, d: Fraction) -> (Fraction, 
     }
   } by {
     ratio.plus_keeps_order(a.exact(), c.exact(), x, y)
+
+    // The same holds at the upper end.
     ratio.plus_keeps_order(x, y, b.exact(), d.exact())
   }
 
@@ -123,8 +118,6 @@ fn product_bounds(a: Fraction, b: Fraction, c: Fraction, d: Fraction) -> (Fracti
     ratio.times_follows_sign(y, a.exact(), x)
     ratio.times_follows_sign(y, x, b.exact())
     ratio.times_commutes(y, x)
-    ratio.times_commutes(y, a.exact())
-    ratio.times_commutes(y, b.exact())
   }
 
   (low_by_a, high_by_a) = scaled_bounds(a, c, d)

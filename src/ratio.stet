@@ -57,6 +57,8 @@ pub proof fn plus_keeps_order(a: Ratio, b: Ratio, c: Ratio, d: Ratio) {
   claim a.plus(b).at_most(c.plus(d))
 
   mul_monotonic(a.top * c.bottom, c.top * a.bottom, b.bottom * d.bottom)
+
+  // The second premise is brought to the same common denominator.
   mul_monotonic(b.top * d.bottom, d.top * b.bottom, a.bottom * c.bottom)
 }
 
@@ -74,8 +76,3 @@ pub proof fn times_follows_sign(factor: Ratio, a: Ratio, b: Ratio) {
 }
 
 pub proof fn times_commutes(a: Ratio, b: Ratio) { claim a.times(b) == b.times(a) }
-
-pub proof fn reciprocal_reverses_order(a: Ratio, b: Ratio) {
-  require a.at_most(b), a.sign() == b.sign(), a.sign() != 0
-  claim a.reciprocal() is some(x) and b.reciprocal() is some(y) and y.at_most(x)
-}

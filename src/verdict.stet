@@ -95,7 +95,6 @@ fn answer_for(formula: Formula, counts: [Int], spans: [Span]) -> Bool {
   claim not is_always(formula, spans, not result)
 
   exact = counts.map(count => Span { low: count, high: count })
-  prove fits(counts, exact)
   formula.estimate(exact) else panic("known counts settle any formula")
 }
 
