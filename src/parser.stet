@@ -263,5 +263,7 @@ fn Parser.unexpected(self, wanted: Str) -> scan.ParseError {
     none => "the end of the file"
   }
 
-  @input.error("expected {wanted}, but found {found}")
+  // At the end of the file, point just after the last text, and not at a blank line below it.
+  offset = if @input.is_at_end() { @input.text.trim_end().size } else { @input.offset() }
+  @input.error_at(offset, "expected {wanted}, but found {found}")
 }

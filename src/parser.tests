@@ -57,7 +57,8 @@ test "mistakes in a condition" {
   expect problem_in("1 < bikes < 5") == "2:11: comparisons can't be chained. Join them with `and`"
   expect problem_in("1 < 2 && 2 < 3")
     == "2:7: expected an operator or the next `trigger`, but found `&`"
-  expect problem_in("(1 < 2") == "2:7: expected an operator or `)`, but found the end of the file"
+  expect problem_in(each("(1 < 2", "(1 < 2\n\n"))
+    == "2:7: expected an operator or `)`, but found the end of the file"
   expect problem_in("1.2.3 < 2") == "2:1: `1.2.3` isn't a number"
   expect problem_in("bikes < 2km") == "2:10: expected an operator, but found `km`"
   expect problem_in("sum(bikes) < 2")
