@@ -1,15 +1,15 @@
 // A slow, plain model of the language, which tries every count. It shares no code with the program.
 import random { Rng }
 
-// Stations stand on a line, at stops that are 111 m apart.
-pub data Dock { stop: Int, capacity: Int, bikes: Int? }
+// A location is in thousandths of a degree, which are 111 m from north to south.
+pub data Dock { north: Int, east: Int, capacity: Int, bikes: Int? }
 
 pub type Amount =
   | halves(Int)
   | field(Text, station: Int?)
   | opposite(Amount)
   | arithmetic(Amount, Text, Amount)
-  | around(Text, Amount, stops: Int)
+  | around(Text, Amount, meters: Int)
 
 pub type Question =
   | comparing(Amount, Text, Amount)
@@ -20,75 +20,146 @@ pub const comparisons: List<Text> = ["<", "<=", "==", "!=", ">=", ">"]
 
 pub fn pick(edit rng: Rng, words: [Text]) -> Text { words[rng.below(words.size)] }
 
-pub fn random_city(edit rng: Rng) -> List<Dock> {
-  List.filled_by(4, _ => {
-    capacity = rng.below(5)
-    bikes: Int? = if rng.below(2) == 0 { none } else { rng.below(capacity + 1) }
-    Dock { stop: rng.below(4), capacity, bikes }
+// Whether to bracket every binary operator, or only where README.md's order of binding needs it.
+pub type Brackets = everywhere | where_needed
+
+// Stations on a grid of 4 by 4, which may cross the equator or the date line, or be near a pole.
+pub fn random_places(edit rng: Rng, count: Size) -> List<Dock> {
+  south_edge = [-2, 37_790, 60_000, -75_000, 89_900][rng.below(5)]
+  west_edge = [-2, -122_400, 179_998][rng.below(3)]
+  List.filled_by(count, _ => {
+    east = west_edge + rng.below(4)
+    Dock {
+      north: south_edge + rng.below(4),
+      east: if east > 180_000 { east - 360_000 } else { east },
+      capacity: rng.below(if rng.below(3) == 0 { 31 } else { 5 }),
+      bikes: none,
+    }
   })
 }
 
-fn random_amount(edit rng: Rng, depth: Int) -> Amount {
+// Up to seven stations, with few enough ways to fill the offline ones that all can be tried.
+pub fn random_city(edit rng: Rng) -> List<Dock> {
+  var city = random_places(edit rng, 1 + rng.below(7)), ways = 1
+  for edit dock in city {
+    if rng.below(2) == 0 and ways * (dock.capacity + 1) <= 625 {
+      ways *= dock.capacity + 1
+    } else {
+      dock.bikes = rng.below(dock.capacity + 1)
+    }
+  }
+
+  city
+}
+
+pub fn random_radius(edit rng: Rng) -> Int { max(rng.below(550) - 50, 0) }
+
+fn random_amount(edit rng: Rng, stations: Size, depth: Int) -> Amount {
   match rng.below(if depth == 0 { 3 } else { 9 }) {
     0 => :halves(rng.below(9))
     1 => :field(pick(edit rng, ["bikes", "docks", "capacity"]), none)
-    2 => :field(pick(edit rng, ["bikes", "docks"]), rng.below(4))
-    3 => :opposite(random_amount(edit rng, depth - 1))
+    2 => :field(pick(edit rng, ["bikes", "docks", "capacity"]), rng.below(stations))
+    3 => :opposite(random_amount(edit rng, stations, depth - 1))
     4 | 5 => :around(
       pick(edit rng, ["sum", "min", "max"]),
-      random_amount(edit rng, depth - 1),
-      rng.below(4),
+      random_amount(edit rng, stations, depth - 1),
+      random_radius(edit rng),
     )
     else => :arithmetic(
-      random_amount(edit rng, depth - 1),
+      random_amount(edit rng, stations, depth - 1),
       pick(edit rng, ["+", "-", "*", "/"]),
-      random_amount(edit rng, depth - 1),
+      random_amount(edit rng, stations, depth - 1),
     )
   }
 }
 
-pub fn random_question(edit rng: Rng, depth: Int) -> Question {
-  match rng.below(if depth == 0 { 1 } else { 4 }) {
+pub fn random_question(edit rng: Rng, stations: Size, depth: Int) -> Question {
+  match rng.below(if depth == 0 { 1 } else { 5 }) {
     0 | 1 => :comparing(
-      random_amount(edit rng, 3),
+      random_amount(edit rng, stations, 3),
       pick(edit rng, comparisons),
-      random_amount(edit rng, 1),
+      random_amount(edit rng, stations, 1),
     )
-    2 => :denying(random_question(edit rng, depth - 1))
+    2 => :denying(random_question(edit rng, stations, depth - 1))
     else => :joining(
-      random_question(edit rng, depth - 1),
+      random_question(edit rng, stations, depth - 1),
       pick(edit rng, ["and", "or"]),
-      random_question(edit rng, depth - 1),
+      random_question(edit rng, stations, depth - 1),
     )
   }
+}
+
+fn degrees(thousandths: Int) -> F64 { F64(thousandths) / 1000.0 }
+
+// A point on a sphere of radius 1.
+fn Dock.point(self) -> (F64, F64, F64) {
+  north = degrees(@north).to_radians()
+  east = degrees(@east).to_radians()
+  (north.cos() * east.cos(), north.cos() * east.sin(), north.sin())
+}
+
+// This goes by the straight line through the Earth, where the program goes by the haversine.
+pub fn Dock.meters_to(self, other: Dock) -> F64 {
+  (x, y, z) = @point()
+  (u, v, w) = other.point()
+  chord = ((x - u).powi(2) + (y - v).powi(2) + (z - w).powi(2)).sqrt()
+  2.0 * 6_371_008.8 * (chord / 2.0).asin()
 }
 
 pub fn city_file(city: [Dock]) -> Text {
   var text = "name,latitude,longitude,capacity,bikes\n"
   for index, dock in city {
     bikes = if dock.bikes is some(count) { "{count}" } else { "offline" }
-    text.add("s{index},0.00{dock.stop},0,{dock.capacity},{bikes}\n")
+    text.add("s{index},{degrees(dock.north)},{degrees(dock.east)},{dock.capacity},{bikes}\n")
   }
 
   text
 }
 
-fn Amount.source(self) -> Text {
+table tightness(operator: Str) -> Int {
+  "or"       => 1
+  "and"      => 2
+  "not"      => 3
+  "+" or "-" => 4
+  "*" or "/" => 5
+  else       => 6
+}
+
+// `needed` is how tightly an operator has to bind to go without brackets here.
+fn Brackets.around(self, left: Str, operator: Str, right: Str, needed: Int) -> Text {
+  text = "{left} {operator} {right}"
+  if self is :everywhere or tightness(operator) < needed { "({text})" } else { text }
+}
+
+fn Amount.source(self, brackets: Brackets, needed: Int = 0) -> Text {
   match self {
     :halves(count) => "{count / 2}.{count % 2 * 5}"
     :field(name, none) => name
     :field(name, some(station)) => "{name} of \"s{station}\""
-    :opposite(inner) => "-{inner.source()}"
-    :arithmetic(left, sign, right) => "({left.source()} {sign} {right.source()})"
-    :around(name, inner, stops) => "{name}({inner.source()} within {stops * 111 + 50}m)"
+    :opposite(inner) => "-{inner.source(brackets, tightness("negative"))}"
+    :arithmetic(left, sign, right) => brackets.around(
+      left.source(brackets, tightness(sign)),
+      sign,
+      right.source(brackets, tightness(sign) + 1),
+      needed,
+    )
+    :around(name, inner, meters) => {
+      radius = if meters % 2 == 0 { "{meters}m" } else { "{F64(meters) / 1000.0}km" }
+      "{name}({inner.source(brackets)} within {radius})"
+    }
   }
 }
 
-pub fn Question.source(self) -> Text {
+pub fn Question.source(self, brackets: Brackets, needed: Int = 0) -> Text {
   match self {
-    :comparing(left, sign, right) => "{left.source()} {sign} {right.source()}"
-    :denying(inner) => "not {inner.source()}"
-    :joining(left, word, right) => "({left.source()} {word} {right.source()})"
+    :comparing(left, sign, right) => "{left.source(brackets)} {sign} {right.source(brackets)}"
+    :denying(inner) => "not {inner.source(brackets, tightness("not"))}"
+    :joining(left, word, right) => brackets.around(
+      left.source(brackets, tightness(word)),
+      word,
+      right.source(brackets, tightness(word) + 1),
+      needed,
+    )
   }
 }
 
@@ -110,7 +181,11 @@ pub fn worlds(city: [Dock]) -> List<List<Int>> {
 }
 
 // A numerator and a positive denominator.
-type Value = (Int, Int)
+type Value = (i128, i128)
+
+fn gcd(a: i128, b: i128) -> i128 {
+  if b == 0 { a } else { gcd(b, a % b) }
+}
 
 fn calculate(left: Value, sign: Str, right: Value) -> Value? {
   (a, b) = left
@@ -119,14 +194,14 @@ fn calculate(left: Value, sign: Str, right: Value) -> Value? {
     "+" | "sum" => (a * d + c * b, b * d)
     "-" => (a * d - c * b, b * d)
     "*" => (a * c, b * d)
-    "/" => (a * d * c.sign(), b * c.abs())
+    "/" => if c < 0 { (-a * d, -b * c) } else { (a * d, b * c) }
     "min" => if a * d < c * b { left } else { right }
     "max" => if a * d > c * b { left } else { right }
     else => panic("no such operator")
   }
 
   if bottom == 0 { return none }
-  common = top.abs().gcd(bottom)
+  common = gcd(max(top, -top), bottom)
   (top / common, bottom / common)
 }
 
@@ -141,10 +216,10 @@ fn Amount.value(self, city: [Dock], world: [Int], here: Int) -> Value? {
     :opposite(inner) => calculate((0, 1), "-", try inner.value(city, world, here))
     :arithmetic(left, sign, right) =>
       calculate(try left.value(city, world, here), sign, try right.value(city, world, here))
-    :around(name, inner, stops) => {
+    :around(name, inner, meters) => {
       var total: Value? = if name == "sum" { (0, 1) } else { none }
       for other, dock in city {
-        if other == here or (dock.stop - city[here].stop).abs() > stops { continue }
+        if other == here or dock.meters_to(city[here]) > F64(meters) { continue }
         value = try inner.value(city, world, other)
         total = if total is some(before) { calculate(before, name, value) } else { value }
       }
