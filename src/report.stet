@@ -8,7 +8,11 @@ import ./verdict { Verdict }
 pub data Outcome { trigger: Text, station: Size, verdict: Verdict, gaps: List<Gap> }
 
 // The outcomes are in the order of the triggers, and then of the stations.
-pub fn run(triggers: [Trigger], snapshot: Snapshot) -> List<Outcome> {
+pub fn run(
+  triggers: [Trigger],
+  snapshot: Snapshot,
+  effort: Size = verdict.default_effort,
+) -> List<Outcome> {
   spans = snapshot.spans()
   var outcomes = List<Outcome>()
   for trigger in triggers {
@@ -18,7 +22,7 @@ pub fn run(triggers: [Trigger], snapshot: Snapshot) -> List<Outcome> {
       outcomes.push(Outcome {
         trigger: trigger.name,
         station,
-        verdict: verdict.decide(translation.formula, spans),
+        verdict: verdict.decide(translation.formula, spans, effort),
         gaps: translation.gaps,
       })
     }

@@ -3,10 +3,17 @@ import random
 import ./model { Amount, Brackets, Dock, Question }
 import ./parser
 
+fn outcomes_of(
+  condition: Str,
+  stations: Snapshot,
+  effort: Size = verdict.default_effort,
+) -> List<Outcome> {
+  run(parser.parse("trigger t at every station when {condition}", stations), stations, effort)
+}
+
 fn verdicts(question: Question, city: [Dock], brackets: Brackets = :where_needed) -> List<Verdict> {
   stations = snapshot.read(model.city_file(city))
-  triggers = parser.parse("trigger t at every station when {question.source(brackets)}", stations)
-  run(triggers, stations).map(outcome => outcome.verdict)
+  outcomes_of(question.source(brackets), stations).map(outcome => outcome.verdict)
 }
 
 fn named(verdict: Verdict) -> List<Int> {
@@ -27,6 +34,65 @@ test "any condition gets the verdict that trying every count gives" (seed: u64) 
       expect (verdict is :quiet) == not answers.has(true)
       expect named(verdict).all(station => city[station].bikes is none)
       expect question.deciders(city, here).all(station => named(verdict).has(station))
+    }
+  }
+}
+
+test "a search that runs out claims nothing, and still names every station that matters" {
+  var rng = random.new(1), searches_cut_short = 0
+  for _ in 0..200 {
+    city = model.random_city(edit rng)
+    stations = snapshot.read(model.city_file(city))
+    part = model.random_question(edit rng, city.size, 0)
+
+    // A part and its opposite take a search to settle. One more part may spoil that.
+    question = Question.joining(
+      :joining(part, model.pick(edit rng, ["and", "or"]), :denying(part)),
+      model.pick(edit rng, ["and", "or"]),
+      model.random_question(edit rng, city.size, 0),
+    )
+    source = question.source(:where_needed)
+    effort = rng.below(6)
+    negated = outcomes_of("not ({source})", stations, effort)
+    for here, outcome in outcomes_of(source, stations, effort) {
+      answers = model.worlds(city).map(world => question.holds(city, world, here))
+      match outcome.verdict {
+        :fired => expect not answers.has(false) and negated[here].verdict == :quiet
+        :quiet => expect not answers.has(true) and negated[here].verdict == :fired
+        :uncertain(doubt) => {
+          if doubt.gave_up { searches_cut_short += 1 }
+          expect doubt.gave_up or (answers.has(true) and answers.has(false))
+          expect negated[here].verdict == outcome.verdict
+          expect question.deciders(city, here).all(station => named(outcome.verdict).has(station))
+        }
+      }
+    }
+  }
+
+  expect searches_cut_short >= 20
+}
+
+test "each printed line has its outcome's word and stations" (seed: u64) {
+  var rng = random.new(seed)
+  city = model.random_city(edit rng)
+  stations = snapshot.read(model.city_file(city))
+  source = model.random_question(edit rng, city.size, 2).source(:where_needed)
+  outcomes = outcomes_of(source, stations, effort: each(0, 1000))
+  lines = table(outcomes, stations).lines().map(line => line.words().list().join(" "))
+  expect lines.size == city.size
+  for here, outcome in outcomes {
+    names = named(outcome.verdict).map(station => "\"s{station}\"").join(", ")
+    expected = match outcome.verdict {
+      :fired => "fired t s{here}"
+      :quiet => "quiet t s{here}"
+      :uncertain(doubt) => "uncertain t s{here} depends on offline {names}"
+        + if doubt.gave_up { "; too many combinations to try them all" } else { "" }
+    }
+
+    if outcome.gaps.is_empty() {
+      expect lines[here] == expected
+    } else {
+      expect lines[here].starts_with(expected)
     }
   }
 }
