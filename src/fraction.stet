@@ -7,11 +7,15 @@ pub type Fraction { numerator: Integer, denominator: Integer }
   claim @denominator.value() > 0
 
 pub spec fn Fraction.exact(self) -> Ratio {
-  Ratio { top: @numerator.value(), bottom: @denominator.value() }
+  opaque
+  ratio.of(@top(), @bottom())
 }
 
+spec fn Fraction.top(self) -> Int { @numerator.value() }
+spec fn Fraction.bottom(self) -> Int { @denominator.value() }
+
 pub fn Fraction.whole(number: Int) -> Fraction {
-  claim result.exact() == ratio.whole(number)
+  claim result.exact() == ratio.whole(number) by { ratio.is_its_own_fraction(ratio.whole(number)) }
 
   Fraction { numerator: Integer.from_int(number), denominator: Integer.from_int(1) }
 }
@@ -30,7 +34,14 @@ pub fn Fraction.read(text: Str) -> Fraction? {
 
 fn reduced(take numerator: Integer, take denominator: Integer) -> Fraction {
   proved require denominator.value() > 0
-  claim result.exact().equals(Ratio { top: old numerator.value(), bottom: old denominator.value() })
+  claim result.exact() == ratio.of(numerator.value(), denominator.value()) by {
+    ratio.equal_fractions(
+      result.numerator.value(),
+      result.denominator.value(),
+      numerator.value(),
+      denominator.value(),
+    )
+  }
 
   if denominator.to_int() == 1 { return Fraction { numerator, denominator } }
   common = numerator.magnitude.gcd(denominator.magnitude).to_integer()
@@ -51,26 +62,32 @@ fn exact_quotient(number: Integer, divisor: Integer) -> Integer {
 
 // Returns -1, 0 or 1.
 pub fn Fraction.sign(self) -> Int {
-  claim result == @exact().sign()
+  claim result == @exact().sign() by { ratio.sign_of_fraction(@top(), @bottom()) }
 
   @numerator.sign()
 }
 
 pub fn Fraction.at_most(self, other: Fraction) -> Bool {
-  claim result == @exact().at_most(other.exact())
+  claim result == @exact().at_most(other.exact()) by {
+    ratio.order_of_fractions(@top(), @bottom(), other.top(), other.bottom())
+  }
 
   @numerator.mul(other.denominator).compare(other.numerator.mul(@denominator)) <= 0
 }
 
 pub fn Fraction.plus(self, other: Fraction) -> Fraction {
-  claim result.exact().equals(@exact().plus(other.exact()))
+  claim result.exact() == @exact().plus(other.exact()) by {
+    ratio.sum_of_fractions(@top(), @bottom(), other.top(), other.bottom())
+  }
 
   numerator = @numerator.mul(other.denominator).add(other.numerator.mul(@denominator))
   reduced(numerator, @denominator.mul(other.denominator))
 }
 
 pub fn Fraction.times(self, other: Fraction) -> Fraction {
-  claim result.exact().equals(@exact().times(other.exact()))
+  claim result.exact() == @exact().times(other.exact()) by {
+    ratio.product_of_fractions(@top(), @bottom(), other.top(), other.bottom())
+  }
 
   reduced(@numerator.mul(other.numerator), @denominator.mul(other.denominator))
 }
@@ -80,6 +97,8 @@ pub fn Fraction.reciprocal(self) -> Fraction? {
   claim (result is none) == (@exact().reciprocal() is none)
   claim if result is some(inverse) { @exact().reciprocal() == inverse.exact() }
 
+  proof ratio.sign_of_fraction(@top(), @bottom())
+  proof ratio.reciprocal_of_fraction(@top(), @bottom())
   match @sign() {
     0 => none
     1 => Fraction { numerator: @denominator, denominator: @numerator }

@@ -65,6 +65,14 @@ pub fn Range.combine(self, operator: Operator, other: Range) -> Range {
 pub fn Range.reciprocal(self) -> Range {
   claim every x: Ratio? {
     if @holds(x) { result.holds(reciprocal_of(x)) }
+  } by {
+    if self is :between(low, high)
+        and x is some(value)
+        and low.exact().sign() == high.exact().sign()
+        and value.sign() != 0 {
+      ratio.reciprocal_reverses_order(low.exact(), value)
+      ratio.reciprocal_reverses_order(value, high.exact())
+    }
   }
 
   :between(low, high) = self else return self

@@ -1,6 +1,48 @@
 // School arithmetic on fractions, in which the claims are stated. None of this is built.
 
-pub spec data Ratio { top: Int, bottom: Int } where bottom > 0
+// Always in lowest terms, so `==` compares values.
+pub spec data Ratio { top: Int, bottom: Int }
+  where bottom > 0 and lowest_terms(top, bottom) == (top, bottom)
+
+// Euclid's algorithm: take off the whole part, and reduce the reciprocal of what's left.
+spec fn lowest_terms(top: Int, bottom: Int) -> (Int, Int) {
+  opaque
+
+  require bottom > 0
+  decreases bottom
+  claim result.1 > 0 and result.0 * bottom == top * result.1
+
+  whole_part = top.floor_div(bottom)
+  rest = top - whole_part * bottom
+  if rest == 0 { return (whole_part, 1) }
+  (rest_bottom, rest_top) = lowest_terms(bottom, rest)
+  (whole_part * rest_bottom + rest_top, rest_bottom)
+}
+
+proof fn lowest_terms_are_unique(a: Int, b: Int, c: Int, d: Int) {
+  require b > 0, d > 0, a * d == c * b
+  decreases b
+  claim lowest_terms(a, b) == lowest_terms(c, d)
+
+  whole_part = a.floor_div(b)
+  prove (a - whole_part * b) * d == (c - whole_part * d) * b
+  prove 0 <= c - whole_part * d < d
+  prove c.floor_div(d) == whole_part
+  if a != whole_part * b {
+    lowest_terms_are_unique(b, a - whole_part * b, d, c - whole_part * d)
+  }
+}
+
+pub spec fn of(top: Int, bottom: Int) -> Ratio {
+  opaque
+
+  require bottom > 0
+  claim result.top * bottom == top * result.bottom
+
+  (low_top, low_bottom) = lowest_terms(top, bottom)
+  proof lowest_terms_are_unique(top, bottom, low_top, low_bottom)
+  Ratio { top: low_top, bottom: low_bottom }
+}
 
 pub spec fn whole(number: Int) -> Ratio { Ratio { top: number, bottom: 1 } }
 
@@ -8,25 +50,24 @@ pub spec fn Ratio.sign(self) -> Int {
   if @top < 0 { -1 } else if @top == 0 { 0 } else { 1 }
 }
 
-pub spec fn Ratio.at_most(self, other: Ratio) -> Bool { @top * other.bottom <= other.top * @bottom }
-
-pub spec fn Ratio.equals(self, other: Ratio) -> Bool { @at_most(other) and other.at_most(self) }
+pub spec fn Ratio.at_most(self, other: Ratio) -> Bool {
+  opaque
+  @top * other.bottom <= other.top * @bottom
+}
 
 pub spec fn Ratio.plus(self, other: Ratio) -> Ratio {
-  Ratio { top: @top * other.bottom + other.top * @bottom, bottom: @bottom * other.bottom }
+  opaque
+  of(@top * other.bottom + other.top * @bottom, @bottom * other.bottom)
 }
 
 pub spec fn Ratio.times(self, other: Ratio) -> Ratio {
-  Ratio { top: @top * other.top, bottom: @bottom * other.bottom }
+  opaque
+  of(@top * other.top, @bottom * other.bottom)
 }
 
 pub spec fn Ratio.reciprocal(self) -> Ratio? {
   if @top == 0 { return none }
-  if @top > 0 {
-    Ratio { top: @bottom, bottom: @top }
-  } else {
-    Ratio { top: -@bottom, bottom: -@top }
-  }
+  if @top > 0 { of(@bottom, @top) } else { of(-@bottom, -@top) }
 }
 
 pub spec fn Ratio.lesser(self, other: Ratio) -> Ratio {
@@ -37,6 +78,62 @@ pub spec fn Ratio.greater(self, other: Ratio) -> Ratio {
   if @at_most(other) { other } else { self }
 }
 
+// The school rules hold whether or not a fraction is written in lowest terms.
+
+pub proof fn equal_fractions(a: Int, b: Int, c: Int, d: Int) {
+  require b > 0, d > 0, a * d == c * b
+  claim of(a, b) == of(c, d)
+
+  lowest_terms_are_unique(a, b, c, d)
+}
+
+pub proof fn is_its_own_fraction(x: Ratio) { claim of(x.top, x.bottom) == x }
+
+pub proof fn sign_of_fraction(a: Int, b: Int) {
+  require b > 0
+  claim of(a, b).sign() == a.sign()
+}
+
+pub proof fn order_of_fractions(a: Int, b: Int, c: Int, d: Int) {
+  require b > 0, d > 0
+  claim of(a, b).at_most(of(c, d)) == (a * d <= c * b)
+
+  x = of(a, b)
+  y = of(c, d)
+  prove (y.top * x.bottom - x.top * y.bottom) * (b * d) == (c * b - a * d) * (x.bottom * y.bottom)
+}
+
+pub proof fn sum_of_fractions(a: Int, b: Int, c: Int, d: Int) {
+  require b > 0, d > 0
+  claim of(a, b).plus(of(c, d)) == of(a * d + c * b, b * d)
+
+  x = of(a, b)
+  y = of(c, d)
+  equal_fractions(x.top * y.bottom + y.top * x.bottom, x.bottom * y.bottom, a * d + c * b, b * d)
+}
+
+pub proof fn product_of_fractions(a: Int, b: Int, c: Int, d: Int) {
+  require b > 0, d > 0
+  claim of(a, b).times(of(c, d)) == of(a * c, b * d)
+
+  x = of(a, b)
+  y = of(c, d)
+  equal_fractions(x.top * y.top, x.bottom * y.bottom, a * c, b * d)
+}
+
+pub proof fn reciprocal_of_fraction(a: Int, b: Int) {
+  require b > 0
+  claim if a > 0 { of(a, b).reciprocal() == of(b, a) }
+  claim if a < 0 { of(a, b).reciprocal() == of(-b, -a) }
+
+  x = of(a, b)
+  sign_of_fraction(a, b)
+  if a > 0 { equal_fractions(x.bottom, x.top, b, a) }
+  if a < 0 { equal_fractions(-x.bottom, -x.top, -b, -a) }
+}
+
+// The laws of order.
+
 pub proof fn at_most_is_transitive(a: Ratio, b: Ratio, c: Ratio) {
   about a.at_most(b), b.at_most(c)
   claim if a.at_most(b) and b.at_most(c) { a.at_most(c) }
@@ -45,6 +142,9 @@ pub proof fn at_most_is_transitive(a: Ratio, b: Ratio, c: Ratio) {
 pub proof fn at_most_is_total(a: Ratio, b: Ratio) {
   about a.at_most(b)
   claim a.at_most(a) and (a.at_most(b) or b.at_most(a))
+  claim if a.at_most(b) and b.at_most(a) { a == b }
+
+  if a.at_most(b) and b.at_most(a) { lowest_terms_are_unique(a.top, a.bottom, b.top, b.bottom) }
 }
 
 pub proof fn sign_keeps_order(a: Ratio, b: Ratio) {
@@ -56,6 +156,12 @@ pub proof fn plus_keeps_order(a: Ratio, b: Ratio, c: Ratio, d: Ratio) {
   require a.at_most(c), b.at_most(d)
   claim a.plus(b).at_most(c.plus(d))
 
+  order_of_fractions(
+    a.top * b.bottom + b.top * a.bottom,
+    a.bottom * b.bottom,
+    c.top * d.bottom + d.top * c.bottom,
+    c.bottom * d.bottom,
+  )
   mul_monotonic(a.top * c.bottom, c.top * a.bottom, b.bottom * d.bottom)
 
   // The second premise is brought to the same common denominator.
@@ -68,10 +174,24 @@ pub proof fn times_follows_sign(factor: Ratio, a: Ratio, b: Ratio) {
   claim if factor.sign() >= 0 { factor.times(a).at_most(factor.times(b)) }
   claim if factor.sign() <= 0 { factor.times(b).at_most(factor.times(a)) }
 
-  if factor.top >= 0 {
-    mul_monotonic(a.top * b.bottom, b.top * a.bottom, factor.top * factor.bottom)
+  (top, bottom) = (factor.top, factor.bottom)
+  order_of_fractions(top * a.top, bottom * a.bottom, top * b.top, bottom * b.bottom)
+  order_of_fractions(top * b.top, bottom * b.bottom, top * a.top, bottom * a.bottom)
+  if top >= 0 {
+    mul_monotonic(a.top * b.bottom, b.top * a.bottom, top * bottom)
   } else {
-    mul_monotonic(a.top * b.bottom, b.top * a.bottom, -factor.top * factor.bottom)
+    mul_monotonic(a.top * b.bottom, b.top * a.bottom, -top * bottom)
+  }
+}
+
+pub proof fn reciprocal_reverses_order(a: Ratio, b: Ratio) {
+  require a.at_most(b), a.sign() == b.sign(), a.sign() != 0
+  claim a.reciprocal() is some(x) and b.reciprocal() is some(y) and y.at_most(x)
+
+  if a.top > 0 {
+    order_of_fractions(b.bottom, b.top, a.bottom, a.top)
+  } else {
+    order_of_fractions(-b.bottom, -b.top, -a.bottom, -a.top)
   }
 }
 
