@@ -75,6 +75,8 @@ fn can_matter(operator: Operator, operand: Range, other: Range) -> Bool {
 }
 
 fn Context.is_settled_by(self, values: Range) -> Bool {
+  // Having no value would spoil a minimum or a maximum that this term otherwise leaves alone.
+  if values is :between_or_none(_, _) { return false }
   @comparison.estimate(values.combine(:plus, @rest)) is not none
 }
 

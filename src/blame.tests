@@ -34,3 +34,8 @@ test "a station that can't beat a known count isn't named" {
 test "a divisor that may be zero is named" {
   expect stations_behind(compare(:reciprocal(:bikes(0)), :greater, 0), offline([9])) == [0]
 }
+
+test "a divisor that can only spoil a minimum by being zero is named" {
+  least = Term.combined(:lesser, plus(:reciprocal(:bikes(0)), number(20)), :bikes(1))
+  expect stations_behind(compare(least, :less, 5), offline([9, 9])) == [0, 1]
+}

@@ -70,9 +70,50 @@ pub fn Term.range(self, spans: [Span]) -> Range {
     :no_value => :no_value
     :bikes(station) =>
       :between(Fraction.whole(spans[station].low), Fraction.whole(spans[station].high))
-    :reciprocal(inner) => inner.range(spans).reciprocal()
+    :reciprocal(inner) => {
+      divisors = inner.range(spans)
+      inverse = divisors.reciprocal()
+      if inverse is :anything and inner.scale() is some(scale) {
+        divisors.reciprocal_in_steps(scale)
+      } else {
+        inverse
+      }
+    }
     :combined(operator, left, right) => left.range(spans).combine(operator, right.range(spans))
   }
+}
+
+// A factor that makes the term a whole number, whatever the counts. There's none if it divides by
+// an unknown.
+fn Term.scale(self) -> Fraction? {
+  claim if result is some(scale) { scale.exact().sign() > 0 }
+  claim if result is some(scale) {
+    every counts: List<Int> { range.is_whole_at(@value(counts), scale) }
+  }
+
+  match self {
+    :no_value | :reciprocal(_) => none
+    :bikes(_) => {
+      prove every x: Ratio { x.times(ratio.whole(1)) == x } by { ratio.zero_and_one(x) }
+      Fraction.whole(1)
+    }
+    :constant(number) => scale_of(number)
+    :combined(operator, left, right) => operator.scale(try left.scale(), try right.scale())
+  }
+}
+
+fn scale_of(number: Fraction) -> Fraction {
+  claim result.exact().sign() > 0 and range.is_whole_at(number.exact(), result)
+
+  proof ratio.zero_and_one(number.exact())
+  proof ratio.reciprocal_cancels(number.exact())
+  inverse = number.reciprocal() else return Fraction.whole(1)
+  if inverse.sign() > 0 { return inverse }
+  proof ratio.sign_of_product(ratio.whole(-1), inverse.exact())
+  proof ratio.times_commutes(ratio.whole(-1), inverse.exact())
+  proof ratio.times_associates(number.exact(), inverse.exact(), ratio.whole(-1))
+  proof ratio.zero_and_one(ratio.whole(-1))
+  inverse.negative()
 }
 
 // Returns the formula's answer if the ranges of its terms settle it. This treats each mention of a
@@ -109,13 +150,16 @@ pub fn Comparison.estimate(self, values: Range) -> Bool? {
   match values {
     :no_value => false
     :anything => none
-    :between(low, high) => {
-      answer = @accepts(low.sign())
-      crosses_zero = low.sign() < 0 and high.sign() > 0
-      if @accepts(high.sign()) != answer or (crosses_zero and @accepts(0) != answer) { return none }
-      answer
-    }
+    :between(low, high) => @throughout(low, high)
+    :between_or_none(low, high) => if @throughout(low, high) == false { false } else { none }
   }
+}
+
+fn Comparison.throughout(self, low: Fraction, high: Fraction) -> Bool? {
+  answer = @accepts(low.sign())
+  crosses_zero = low.sign() < 0 and high.sign() > 0
+  if @accepts(high.sign()) != answer or (crosses_zero and @accepts(0) != answer) { return none }
+  answer
 }
 
 fn Comparison.accepts(self, sign: Int) -> Bool {

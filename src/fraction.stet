@@ -117,3 +117,37 @@ pub fn Fraction.greater(self, other: Fraction) -> Fraction {
 
   if @at_most(other) { other } else { self }
 }
+
+pub fn Fraction.negative(self) -> Fraction {
+  claim result.exact() == ratio.whole(-1).times(@exact())
+
+  Fraction.whole(-1).times(self)
+}
+
+// The least positive fraction that's a whole multiple of both.
+pub fn Fraction.common_multiple(self, other: Fraction) -> Fraction {
+  proved require @exact().sign() > 0 and other.exact().sign() > 0
+  claim result.exact().sign() > 0
+  claim every x: Ratio {
+    if x.times(@exact()).is_whole() or x.times(other.exact()).is_whole() {
+      x.times(result.exact()).is_whole()
+    }
+  }
+
+  if self == other { return self }
+  inverse = other.reciprocal() else panic("it's positive")
+  quotient = @times(inverse)
+  spec (top, bottom) = (quotient.top(), quotient.bottom())
+  count = Fraction { numerator: quotient.denominator, denominator: Integer.from_int(1) }
+  proof ratio.is_its_own_fraction(ratio.whole(count.top()))
+  proof ratio.sign_of_product(@exact(), count.exact())
+  prove every x: Ratio {
+    if x.times(@exact()).is_whole() or x.times(other.exact()).is_whole() {
+      x.times(@exact().times(count.exact())).is_whole()
+    }
+  } by {
+    ratio.common_multiple(x, @exact(), other.exact(), top, bottom)
+  }
+
+  @times(count)
+}

@@ -5,12 +5,14 @@ import ./ratio { Ratio }
 // What's known about a number. A number has no value if, for example, it divides by zero.
 pub type Range =
   | between(low: Fraction, high: Fraction)
+  | between_or_none(low: Fraction, high: Fraction)  // It may have no value, but any is in range.
   | no_value
   | anything  // It may have any value, or none.
 
 pub spec fn Range.holds(self, value: Ratio?) -> Bool {
   match self {
     :between(low, high) => value is some(x) and low.exact().at_most(x) and x.at_most(high.exact())
+    :between_or_none(low, high) => if value is some(x) { lies(x, low, high) } else { true }
     :no_value => value is none
     :anything => true
   }
@@ -38,7 +40,15 @@ pub fn Range.is_known(self) -> Bool {
   match self {
     :between(low, high) => low == high
     :no_value => true
-    :anything => false
+    :between_or_none(_, _) | :anything => false
+  }
+}
+
+// The least and the greatest that the number can be, if it has a value.
+fn Range.ends(self) -> (read Fraction, read Fraction)? {
+  match self {
+    :between(low, high) | :between_or_none(low, high) => (low, high)
+    :no_value | :anything => none
   }
 }
 
@@ -50,8 +60,8 @@ pub fn Range.combine(self, operator: Operator, other: Range) -> Range {
   }
 
   if self is :no_value or other is :no_value { return :no_value }
-  :between(low, high) = self else return :anything
-  :between(other_low, other_high) = other else return :anything
+  (low, high) = @ends() else return :anything
+  (other_low, other_high) = other.ends() else return :anything
   (result_low, result_high) = match operator {
     :plus => sum_bounds(low, high, other_low, other_high)
     :times => product_bounds(low, high, other_low, other_high)
@@ -59,14 +69,18 @@ pub fn Range.combine(self, operator: Operator, other: Range) -> Range {
     :greater => (low.greater(other_low), high.greater(other_high))
   }
 
-  :between(result_low, result_high)
+  if self is :between(_, _) and other is :between(_, _) {
+    :between(result_low, result_high)
+  } else {
+    :between_or_none(result_low, result_high)
+  }
 }
 
 pub fn Range.reciprocal(self) -> Range {
   claim every x: Ratio? {
     if @holds(x) { result.holds(reciprocal_of(x)) }
   } by {
-    if self is :between(low, high)
+    if @ends() is some((low, high))
         and x is some(value)
         and low.exact().sign() == high.exact().sign()
         and value.sign() != 0 {
@@ -75,11 +89,60 @@ pub fn Range.reciprocal(self) -> Range {
     }
   }
 
-  :between(low, high) = self else return self
+  (low, high) = @ends() else return self
   if low.sign() != high.sign() { return :anything }
   from = high.reciprocal() else return :no_value
   to = low.reciprocal() else return :no_value
-  :between(from, to)
+  if self is :between(_, _) { :between(from, to) } else { :between_or_none(from, to) }
+}
+
+// The reciprocal of a number that may be zero, but becomes whole when it's multiplied by `scale`.
+// Such a number can't be close to zero, so its reciprocal can't be large.
+pub fn Range.reciprocal_in_steps(self, scale: Fraction) -> Range {
+  proved require scale.exact().sign() > 0
+  claim every x: Ratio? {
+    if @holds(x) and is_whole_at(x, scale) { result.holds(reciprocal_of(x)) }
+  } by {
+    if x is some(value) and value.sign() != 0 {
+      ratio.reciprocal_is_limited(value, scale.exact())
+      if self is :between(low, high) {
+        if value.sign() > 0 { ratio.reciprocal_reverses_order(value, high.exact()) }
+        if value.sign() < 0 { ratio.reciprocal_reverses_order(low.exact(), value) }
+      }
+    }
+  }
+
+  :between(low, high) = self else return :anything
+  from = if low.sign() >= 0 and high.reciprocal() is some(least) { least } else { scale.negative() }
+  to = if high.sign() <= 0 and low.reciprocal() is some(greatest) { greatest } else { scale }
+  :between_or_none(from, to)
+}
+
+pub spec fn is_whole_at(value: Ratio?, scale: Fraction) -> Bool {
+  if value is some(x) { x.times(scale.exact()).is_whole() }
+}
+
+// A scale at which the result is whole, given one for each operand.
+pub fn Operator.scale(self, left: Fraction, right: Fraction) -> Fraction {
+  proved require left.exact().sign() > 0 and right.exact().sign() > 0
+  claim result.exact().sign() > 0 by { ratio.sign_of_product(left.exact(), right.exact()) }
+  claim every x: Ratio? {
+    every y: Ratio? {
+      if is_whole_at(x, left) and is_whole_at(y, right) { is_whole_at(@apply(x, y), result) }
+    }
+  } by {
+    if x is some(a) and y is some(b) {
+      if self is :times {
+        ratio.factors_regroup(a, b, left.exact(), right.exact())
+        ratio.whole_arithmetic(a.times(left.exact()), b.times(right.exact()))
+      } else {
+        ratio.times_distributes(a, b, result.exact())
+        ratio.whole_arithmetic(a.times(result.exact()), b.times(result.exact()))
+      }
+    }
+  }
+
+  if self is :times { left.times(right) } else { left.common_multiple(right) }
 }
 
 spec fn lies(x: Ratio, low: Fraction, high: Fraction) -> Bool {

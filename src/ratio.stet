@@ -46,6 +46,8 @@ pub spec fn of(top: Int, bottom: Int) -> Ratio {
 
 pub spec fn whole(number: Int) -> Ratio { Ratio { top: number, bottom: 1 } }
 
+pub spec fn Ratio.is_whole(self) -> Bool { @bottom == 1 }
+
 pub spec fn Ratio.sign(self) -> Int {
   if @top < 0 { -1 } else if @top == 0 { 0 } else { 1 }
 }
@@ -195,4 +197,124 @@ pub proof fn reciprocal_reverses_order(a: Ratio, b: Ratio) {
   }
 }
 
+// The laws of arithmetic.
+
 pub proof fn times_commutes(a: Ratio, b: Ratio) { claim a.times(b) == b.times(a) }
+
+pub proof fn times_associates(a: Ratio, b: Ratio, c: Ratio) {
+  claim a.times(b).times(c) == a.times(b.times(c))
+
+  is_its_own_fraction(a)
+  is_its_own_fraction(c)
+  product_of_fractions(a.top * b.top, a.bottom * b.bottom, c.top, c.bottom)
+  product_of_fractions(a.top, a.bottom, b.top * c.top, b.bottom * c.bottom)
+}
+
+pub proof fn factors_regroup(a: Ratio, b: Ratio, c: Ratio, d: Ratio) {
+  claim a.times(b).times(c.times(d)) == a.times(c).times(b.times(d))
+
+  times_associates(a, b, c.times(d))
+  times_associates(b, c, d)
+  times_commutes(b, c)
+  times_associates(c, b, d)
+  times_associates(a, c, b.times(d))
+}
+
+pub proof fn times_distributes(a: Ratio, b: Ratio, factor: Ratio) {
+  claim a.plus(b).times(factor) == a.times(factor).plus(b.times(factor))
+
+  (top, bottom) = (factor.top, factor.bottom)
+  sum_top = a.top * b.bottom + b.top * a.bottom
+  is_its_own_fraction(factor)
+  product_of_fractions(sum_top, a.bottom * b.bottom, top, bottom)
+  sum_of_fractions(a.top * top, a.bottom * bottom, b.top * top, b.bottom * bottom)
+  equal_fractions(
+    sum_top * top,
+    a.bottom * b.bottom * bottom,
+    a.top * top * (b.bottom * bottom) + b.top * top * (a.bottom * bottom),
+    a.bottom * bottom * (b.bottom * bottom),
+  )
+}
+
+pub proof fn zero_and_one(x: Ratio) {
+  claim x.plus(whole(0)) == x and whole(0).plus(x) == x
+  claim x.times(whole(1)) == x and whole(1).times(x) == x
+  claim x.times(whole(0)) == whole(0) and whole(0).times(x) == whole(0)
+  claim if x.sign() == 0 { x == whole(0) }
+
+  is_its_own_fraction(x)
+  is_its_own_fraction(whole(0))
+  equal_fractions(0, x.bottom, 0, 1)
+}
+
+pub proof fn sign_of_product(a: Ratio, b: Ratio) {
+  claim a.times(b).sign() == a.sign() * b.sign()
+
+  sign_of_fraction(a.top * b.top, a.bottom * b.bottom)
+}
+
+pub proof fn reciprocal_cancels(x: Ratio) {
+  claim if x.reciprocal() is some(y) { x.times(y) == whole(1) and y.sign() == x.sign() }
+
+  is_its_own_fraction(whole(1))
+  if x.reciprocal() is some(y) {
+    sign_of_fraction(x.bottom * x.sign(), x.top.abs())
+    equal_fractions(x.top * y.top, x.bottom * y.bottom, 1, 1)
+  }
+}
+
+pub proof fn whole_arithmetic(a: Ratio, b: Ratio) {
+  require a.is_whole(), b.is_whole()
+  claim a.plus(b) == whole(a.top + b.top) and a.times(b) == whole(a.top * b.top)
+
+  is_its_own_fraction(whole(a.top + b.top))
+  is_its_own_fraction(whole(a.top * b.top))
+}
+
+// A whole number that isn't zero is at least 1 from it, and that limits a reciprocal.
+pub proof fn reciprocal_is_limited(x: Ratio, scale: Ratio) {
+  require scale.sign() > 0, x.times(scale).is_whole()
+  claim if x.reciprocal() is some(y) { whole(-1).times(scale).at_most(y) and y.at_most(scale) }
+
+  is_its_own_fraction(scale)
+  sign_of_product(x, scale)
+  steps = x.times(scale).top
+  prove steps * (x.bottom * scale.bottom) == x.top * scale.top
+  if x.top != 0 {
+    (top, bottom) = (x.bottom * x.sign(), x.top.abs())
+    mul_monotonic(1, steps.abs(), x.bottom * scale.bottom)
+    prove x.bottom * scale.bottom <= bottom * scale.top
+    order_of_fractions(top, bottom, scale.top, scale.bottom)
+    order_of_fractions(-scale.top, scale.bottom, top, bottom)
+  }
+}
+
+// If a / b is top / bottom, then a * bottom is a whole multiple of both a and b.
+pub proof fn common_multiple(x: Ratio, a: Ratio, b: Ratio, top: Int, bottom: Int) {
+  require bottom > 0, b.reciprocal() is some(inverse) and a.times(inverse) == of(top, bottom)
+  require x.times(a).is_whole() or x.times(b).is_whole()
+  claim x.times(a.times(whole(bottom))).is_whole()
+
+  if x.times(a).is_whole() {
+    times_associates(x, a, whole(bottom))
+    whole_arithmetic(x.times(a), whole(bottom))
+  } else if b.reciprocal() is some(inverse) {
+    prove b.times(of(top, bottom)) == a by {
+      times_commutes(a, inverse)
+      times_associates(b, inverse, a)
+      reciprocal_cancels(b)
+      zero_and_one(a)
+    }
+
+    prove of(top, bottom).times(whole(bottom)) == whole(top) by {
+      is_its_own_fraction(whole(top))
+      is_its_own_fraction(whole(bottom))
+      product_of_fractions(top, bottom, bottom, 1)
+      equal_fractions(top * bottom, bottom, top, 1)
+    }
+
+    times_associates(b, of(top, bottom), whole(bottom))
+    times_associates(x, b, whole(top))
+    whole_arithmetic(x.times(b), whole(top))
+  }
+}

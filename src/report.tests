@@ -145,3 +145,23 @@ test "neighbors are found in every direction, anywhere on Earth" (seed: u64) {
     }
   }
 }
+
+test "a divisor that may be zero doesn't block what the known counts settle" {
+  var city = List.filled(each(6, 200), Dock { north: 1, east: 0, capacity: 20, bikes: none })
+  city.insert(0, Dock { north: 0, east: 0, capacity: 9, bikes: 0 })
+  stations = snapshot.read(model.city_file(city))
+  condition = each(
+    "bikes / sum(bikes within 1km) > 0.5",
+    "bikes / (sum(bikes within 1km) / sum(1 within 1km)) > 2",
+    "docks / sum(docks within 1km) > 9",
+    "10 / (2 * sum(bikes within 1km)) > 5",
+    "1 / (7 - sum(bikes within 1km)) < -1",
+    "min(capacity / bikes within 1km) < 1",
+    "max(10 / docks within 1km) > 10",
+  )
+  triggers = parser.parse(
+    "trigger no at \"s0\" when {condition} trigger yes at \"s0\" when not {condition}",
+    stations,
+  )
+  expect run(triggers, stations).map(outcome => outcome.verdict) == [:quiet, :fired]
+}
