@@ -27,12 +27,17 @@ pub spec fn fits(counts: [Int], spans: [Span]) -> Bool {
     and every i in 0..spans.size { spans[i].low <= counts[i] <= spans[i].high }
 }
 
+// The code panics at a station that's outside the snapshot, so its count here doesn't matter.
+pub spec fn bikes_at(station: Int, counts: [Int]) -> Ratio {
+  ratio.whole(counts.get(station) else 0)
+}
+
 // What a term means, once every station's count is given.
 pub spec fn Term.value(self, counts: [Int]) -> Ratio? {
   match self {
     :constant(number) => number.exact()
     :no_value => none
-    :bikes(station) => ratio.whole(try counts.get(station))
+    :bikes(station) => bikes_at(station, counts)
     :reciprocal(inner) => range.reciprocal_of(inner.value(counts))
     :combined(operator, left, right) => operator.apply(left.value(counts), right.value(counts))
   }

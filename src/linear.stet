@@ -1,8 +1,12 @@
 // Arithmetic that works out known numbers and collects like terms as it goes. Unknown counts can
 // then cancel, so `bikes + docks` is just the capacity, however many stations are offline.
-import ./formula { Term }
+part proofs/linear
+
+import ./algebra { add, fold, multiply }
+import ./formula { Term, bikes_at }
 import ./fraction { Fraction }
 import ./range { Operator }
+import ./ratio { Ratio }
 
 // A constant, plus a multiple of each unknown count, plus any terms that aren't linear.
 pub type Linear {
@@ -11,108 +15,347 @@ pub type Linear {
   others: List<Term> = [],
 }
 
-pub fn known(take value: Fraction) -> Linear { Linear { constant: value } }
+type Weight = MapEntry<Size, Fraction>
+
+// What it means, once every station's count is given.
+pub spec fn Linear.value(self, counts: [Int]) -> Ratio? {
+  add(
+    add(@constant.exact(), weighted(@weights.entry_list(), counts)),
+    combined(:plus, @others, counts),
+  )
+}
+
+spec fn share(station: Int, weight: Fraction, counts: [Int]) -> Ratio? {
+  multiply(bikes_at(station, counts), weight.exact())
+}
+
+spec fn shares(weights: [Weight], counts: [Int]) -> [Ratio?] {
+  weights.map(weight => share(weight.key, weight.value, counts))
+}
+
+spec fn weighted(weights: [Weight], counts: [Int]) -> Ratio? {
+  fold(:plus, shares(weights, counts))
+}
+
+spec fn combined(operator: Operator, terms: [Term], counts: [Int]) -> Ratio? {
+  fold(operator, terms.map(term => term.value(counts)))
+}
+
+pub spec fn values(parts: [Linear], counts: [Int]) -> [Ratio?] {
+  parts.map(part => part.value(counts))
+}
+
+pub fn known(take value: Fraction) -> Linear {
+  claim every counts: List<Int> { result.value(counts) == value.exact() }
+
+  Linear { constant: value }
+}
+
 pub fn whole(value: Int) -> Linear { known(Fraction.whole(value)) }
-pub fn no_value() -> Linear { Linear { others: [:no_value] } }
+
+pub fn no_value() -> Linear {
+  claim every counts: List<Int> { result.value(counts) is none }
+
+  Linear { others: [:no_value] }
+}
 
 pub fn unknown(station: Size) -> Linear {
+  claim every counts: List<Int> { result.value(counts) == bikes_at(station, counts) } by {
+    ratio.zero_and_one(bikes_at(station, counts))
+  }
+
   Linear { weights: Map.of_pairs([(station, Fraction.whole(1))]) }
 }
 
-fn Linear.is_known(self) -> Bool { @weights.is_empty() and @others.is_empty() }
-
-pub fn Linear.add(edit self, take other: Linear) {
-  @constant = @constant.plus(other.constant)
-  for station, weight in other.weights {
-    total = if @weights.get(station) is some(before) { before.plus(weight) } else { weight }
-    if total.sign() == 0 { _ = @weights.swap_remove(station) } else { @weights[station] = total }
+fn Linear.is_known(self) -> Bool {
+  claim if result {
+    every counts: List<Int> { @value(counts) == @constant.exact() }
   }
 
+  @weights.is_empty() and @others.is_empty()
+}
+
+pub fn Linear.add(edit self, take other: Linear) {
+  claim every counts: List<Int> {
+    @value(counts) == add((old self).value(counts), other.value(counts))
+  } by {
+    adds_by_parts(old self, other, self, counts)
+  }
+
+  @constant = @constant.plus(other.constant)
+  add_weights(edit @weights, other.weights.entry_list())
   @others.append(take other.others)
 }
 
+fn add_weights(edit weights: Map<Size, Fraction>, more: [Weight]) {
+  claim every counts: List<Int> {
+    weighted(weights.entry_list(), counts)
+      == add(weighted((old weights).entry_list(), counts), weighted(more, counts))
+  }
+
+  for at, weight in more {
+    invariant every counts: List<Int> {
+      weighted(weights.entry_list(), counts)
+        == add(weighted((old weights).entry_list(), counts), weighted(more[..at], counts))
+    }
+
+    add_weight(edit weights, weight.key, weight.value)
+    prove every counts: List<Int> {
+      weighted(weights.entry_list(), counts)
+        == add(weighted((old weights).entry_list(), counts), weighted(more[..at + 1], counts))
+    } by {
+      next_weight(more, at, counts)
+      algebra.associates(
+        :plus,
+        weighted((old weights).entry_list(), counts),
+        weighted(more[..at], counts),
+        share(weight.key, weight.value, counts),
+      )
+    }
+  }
+}
+
+fn add_weight(edit weights: Map<Size, Fraction>, station: Size, weight: Fraction) {
+  claim every counts: List<Int> {
+    weighted(weights.entry_list(), counts)
+      == add(weighted((old weights).entry_list(), counts), share(station, weight, counts))
+  }
+
+  total = if weights.get(station) is some(before) { before.plus(weight) } else { weight }
+  spec new_weight = total
+  if total.sign() == 0 { _ = weights.swap_remove(station) } else { weights[station] = total }
+  prove every counts: List<Int> {
+    weighted(weights.entry_list(), counts)
+      == add(weighted((old weights).entry_list(), counts), share(station, weight, counts))
+  } by {
+    collects((old weights).entry_list(), station, weight, new_weight, counts)
+  }
+}
+
 pub fn Linear.minus(take self, take other: Linear) -> Linear {
+  claim every counts: List<Int> {
+    result.value(counts) == algebra.subtract(@value(counts), other.value(counts))
+  }
+
   var difference = self
   difference.add(other.scaled(Fraction.whole(-1)))
   difference
 }
 
 fn Linear.scaled(take self, factor: Fraction) -> Linear {
-  var scaled = known(@constant.times(factor))
-  if factor.sign() != 0 {
-    for station, weight in @weights { scaled.weights[station] = weight.times(factor) }
+  claim every counts: List<Int> {
+    result.value(counts) == multiply(@value(counts), factor.exact())
+  } by {
+    scales_by_parts(self, factor, result, counts)
+  }
+
+  spec before = self
+  var scaled = Linear { constant: @constant.times(factor) }
+  weights = @weights.entry_list()
+    .map(weight => Weight { key: weight.key, value: weight.value.times(factor) })
+  add_weights(edit scaled.weights, weights)
+  prove every counts: List<Int> {
+    weighted(scaled.weights.entry_list(), counts)
+      == multiply(weighted(@weights.entry_list(), counts), factor.exact())
+  } by {
+    scales_weights(@weights.entry_list(), factor, weights, counts)
   }
 
   // These stay even if the factor is zero, since they may have no value.
-  for term in take @others { scaled.others.push(multiple(factor, term)) }
+  for at, term in take @others {
+    invariant scaled.others.size == at
+      and every i in 0..at { is_multiple(scaled.others[i], factor, before.others[i]) }
+
+    scaled.others.push(multiple(factor, term))
+  }
+
   scaled
 }
 
 // Returns none if this is known to be zero.
 pub fn Linear.reciprocal(take self) -> Linear? {
+  claim every counts: List<Int> {
+    value_of(result, counts) == range.reciprocal_of(@value(counts))
+  }
+
   if @is_known() { return known(try @constant.reciprocal()) }
-  Linear { others: [:reciprocal(@into_term())] }
+  of_term(:reciprocal(@into_term()))
+}
+
+pub spec fn value_of(number: Linear?, counts: [Int]) -> Ratio? { (try number).value(counts) }
+
+fn of_term(take term: Term) -> Linear {
+  claim every counts: List<Int> { result.value(counts) == term.value(counts) }
+
+  Linear { others: [term] }
 }
 
 pub fn sum(take parts: List<Linear>) -> Linear {
-  var total = Linear {}
-  for part in take parts { total.add(part) }
+  claim every counts: List<Int> { result.value(counts) == fold(:plus, values(parts, counts)) }
+
+  var total = whole(0)
+  for at, part in take parts {
+    invariant every counts: List<Int> {
+      total.value(counts) == fold(:plus, values((old parts)[..at], counts))
+    }
+
+    total.add(part)
+    prove every counts: List<Int> {
+      total.value(counts) == fold(:plus, values((old parts)[..at + 1], counts))
+    } by {
+      next_part(:plus, old parts, at, counts)
+    }
+  }
+
   total
 }
 
 pub fn product(take parts: List<Linear>) -> Linear {
-  var factor = Fraction.whole(1), open = List<Linear>()
-  for part in take parts {
-    if part.is_known() { factor = factor.times(part.constant) } else { open.push(part) }
-  }
+  claim every counts: List<Int> { result.value(counts) == fold(:times, values(parts, counts)) }
 
+  (constant, open) = gather(:times, parts)
+  factor = constant else Fraction.whole(1)
   if open.is_empty() { known(factor) } else { joined(:times, open).scaled(factor) }
 }
 
 // The least or the greatest of the parts, or none if there aren't any.
 pub fn extreme(take parts: List<Linear>, least: Bool) -> Linear? {
-  var best: Fraction? = none, open = List<Linear>()
-  for part in take parts {
+  claim every counts: List<Int> {
+    value_of(result, counts) == fold(if least { :lesser } else { :greater }, values(parts, counts))
+  }
+
+  operator: Operator = if least { :lesser } else { :greater }
+  var (best, open) = gather(operator, parts)
+  if best is some(value) {
+    prove every counts: List<Int> {
+      every last: Linear {
+        if last.value(counts) == value.exact() {
+          fold(operator, values(open + [last], counts)) == gathered(operator, best, open, counts)
+        }
+      }
+    } by {
+      one_more_part(operator, open, last, counts)
+    }
+
+    open.push(known(value))
+  }
+
+  if open.is_empty() { none } else { joined(operator, open) }
+}
+
+// Works out the known parts into one constant, if there are any, and returns the rest as they are.
+fn gather(operator: Operator, take parts: List<Linear>) -> (Fraction?, List<Linear>) {
+  claim every counts: List<Int> {
+    gathered(operator, result.0, result.1, counts) == fold(operator, values(parts, counts))
+  }
+
+  var constant: Fraction? = none, open = List<Linear>()
+  for at, part in take parts {
+    invariant (at == 0) == (constant is none and open.is_empty())
+    invariant every counts: List<Int> {
+      gathered(operator, constant, open, counts)
+        == fold(operator, values((old parts)[..at], counts))
+    }
+
+    spec (constant_before, open_before, next) = (constant, open, part)
     if not part.is_known() {
       open.push(part)
-    } else if best is some(before) {
-      best = if least { before.lesser(part.constant) } else { before.greater(part.constant) }
+    } else if constant is some(before) {
+      constant = operator.calculate(before, part.constant)
     } else {
-      best = part.constant
+      constant = part.constant
+    }
+
+    prove every counts: List<Int> {
+      gathered(operator, constant, open, counts)
+        == fold(operator, values((old parts)[..at + 1], counts))
+    } by {
+      next_part(operator, old parts, at, counts)
+      gathers(operator, constant_before, open_before, next, counts)
     }
   }
 
-  if best is some(value) { open.push(known(value)) }
-  if open.is_empty() {
-    none
-  } else {
-    joined(if least { :lesser } else { :greater }, open)
-  }
+  (constant, open)
+}
+
+spec fn gathered(operator: Operator, constant: Fraction?, open: [Linear], counts: [Int]) -> Ratio? {
+  rest = fold(operator, values(open, counts))
+  number = constant else return rest
+  if open.is_empty() { number.exact() } else { operator.apply(rest, number.exact()) }
 }
 
 fn joined(operator: Operator, take parts: List<Linear>) -> Linear {
+  claim every counts: List<Int> {
+    result.value(counts) == fold(operator, values(parts, counts))
+  }
+
   if parts.size == 1 { return parts.remove(0) }
   var terms = List<Term>()
-  for part in take parts { terms.push(part.into_term()) }
-  Linear { others: [combine_all(operator, terms)] }
+  for at, part in take parts {
+    invariant terms.size == at
+    invariant every counts: List<Int> {
+      every i in 0..at { terms[i].value(counts) == (old parts)[i].value(counts) }
+    }
+
+    terms.push(part.into_term())
+  }
+
+  prove every counts: List<Int> {
+    terms.map(term => term.value(counts)) == values(old parts, counts)
+  }
+
+  of_term(combine_all(operator, terms))
 }
 
 pub fn Linear.into_term(take self) -> Term {
+  claim every counts: List<Int> { result.value(counts) == @value(counts) }
+
+  spec before = self
+  multiples = @weights.entry_list().map(weight => multiple(weight.value, :bikes(weight.key)))
+  spec added = multiples
   var terms = take @others
-  for station, weight in @weights { terms.push(multiple(weight, :bikes(station))) }
+  terms.append(multiples)
+  spec unknowns = terms
   if terms.is_empty() or @constant.sign() != 0 { terms.push(:constant(@constant)) }
+  prove every counts: List<Int> { combined(:plus, terms, counts) == before.value(counts) } by {
+    lists_its_parts(before, added, counts)
+  }
+
   combine_all(:plus, terms)
 }
 
 fn multiple(factor: Fraction, take term: Term) -> Term {
+  claim is_multiple(result, factor, term)
+
+  prove every counts: List<Int> {
+    multiply(term.value(counts), factor.exact()) == multiply(factor.exact(), term.value(counts))
+  } by {
+    algebra.commutes(:times, term.value(counts), factor.exact())
+  }
+
   if factor == Fraction.whole(1) { term } else { :combined(:times, :constant(factor), term) }
+}
+
+spec fn is_multiple(product: Term, factor: Fraction, term: Term) -> Bool {
+  every counts: List<Int> {
+    product.value(counts) == multiply(term.value(counts), factor.exact())
+  }
 }
 
 // The tree is balanced, so that thousands of stations make it only a few levels deep.
 fn combine_all(operator: Operator, take terms: List<Term>) -> Term {
   require terms.size > 0
+  claim every counts: List<Int> { result.value(counts) == combined(operator, terms, counts) }
 
   if terms.size == 1 { return terms.remove(0) }
   second_half = terms.split_off(terms.size / 2)
+  prove old terms == terms + second_half
+  prove every counts: List<Int> {
+    combined(operator, old terms, counts)
+      == operator.apply(combined(operator, terms, counts), combined(operator, second_half, counts))
+  } by {
+    terms_in_two(operator, terms, second_half, counts)
+  }
+
   :combined(operator, combine_all(operator, terms), combine_all(operator, second_half))
 }

@@ -31,6 +31,17 @@ pub spec fn Operator.apply(self, left: Ratio?, right: Ratio?) -> Ratio? {
   }
 }
 
+pub fn Operator.calculate(self, left: Fraction, right: Fraction) -> Fraction {
+  claim @apply(left.exact(), right.exact()) == result.exact()
+
+  match self {
+    :plus => left.plus(right)
+    :times => left.times(right)
+    :lesser => left.lesser(right)
+    :greater => left.greater(right)
+  }
+}
+
 pub spec fn reciprocal_of(value: Ratio?) -> Ratio? { (try value).reciprocal() }
 
 pub fn Range.exactly(value: Fraction) -> Range { :between(value, value) }

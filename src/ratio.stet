@@ -199,6 +199,17 @@ pub proof fn reciprocal_reverses_order(a: Ratio, b: Ratio) {
 
 // The laws of arithmetic.
 
+pub proof fn plus_commutes(a: Ratio, b: Ratio) { claim a.plus(b) == b.plus(a) }
+
+pub proof fn plus_associates(a: Ratio, b: Ratio, c: Ratio) {
+  claim a.plus(b).plus(c) == a.plus(b.plus(c))
+
+  is_its_own_fraction(a)
+  is_its_own_fraction(c)
+  sum_of_fractions(a.top * b.bottom + b.top * a.bottom, a.bottom * b.bottom, c.top, c.bottom)
+  sum_of_fractions(a.top, a.bottom, b.top * c.bottom + c.top * b.bottom, b.bottom * c.bottom)
+}
+
 pub proof fn times_commutes(a: Ratio, b: Ratio) { claim a.times(b) == b.times(a) }
 
 pub proof fn times_associates(a: Ratio, b: Ratio, c: Ratio) {
@@ -245,6 +256,24 @@ pub proof fn zero_and_one(x: Ratio) {
   is_its_own_fraction(x)
   is_its_own_fraction(whole(0))
   equal_fractions(0, x.bottom, 0, 1)
+}
+
+pub proof fn plus_zero(a: Ratio, b: Ratio) {
+  about a.plus(b)
+  claim if a == whole(0) { a.plus(b) == b }
+  claim if b == whole(0) { a.plus(b) == a }
+
+  zero_and_one(a)
+  zero_and_one(b)
+}
+
+pub proof fn times_one(a: Ratio, b: Ratio) {
+  about a.times(b)
+  claim if a == whole(1) { a.times(b) == b }
+  claim if b == whole(1) { a.times(b) == a }
+
+  zero_and_one(a)
+  zero_and_one(b)
 }
 
 pub proof fn sign_of_product(a: Ratio, b: Ratio) {
