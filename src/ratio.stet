@@ -282,6 +282,15 @@ pub proof fn sign_of_product(a: Ratio, b: Ratio) {
   sign_of_fraction(a.top * b.top, a.bottom * b.bottom)
 }
 
+pub proof fn sign_of_difference(a: Ratio, b: Ratio) {
+  spec difference = a.plus(b.times(whole(-1)))
+  claim (difference.sign() <= 0) == a.at_most(b) and (difference.sign() >= 0) == b.at_most(a)
+
+  is_its_own_fraction(a)
+  sum_of_fractions(a.top, a.bottom, -b.top, b.bottom)
+  sign_of_fraction(a.top * b.bottom - b.top * a.bottom, a.bottom * b.bottom)
+}
+
 pub proof fn reciprocal_cancels(x: Ratio) {
   claim if x.reciprocal() is some(y) { x.times(y) == whole(1) and y.sign() == x.sign() }
 

@@ -1,6 +1,9 @@
 // Turns a condition into a formula at one station, by filling in all that the snapshot knows.
-import ./formula { Formula }
+import ./algebra
+import ./formula { Comparison, Formula }
 import ./linear { Linear }
+import ./meaning
+import ./ratio { Ratio }
 import ./snapshot { Snapshot }
 import ./syntax { Condition, Number, Reading }
 
@@ -12,24 +15,69 @@ pub data Translation { formula: Formula, gaps: List<Gap> }
 type Translator { snapshot: read Snapshot, gaps: Set<Gap> = Set() }
 
 pub fn translate(condition: Condition, station: Size, snapshot: Snapshot) -> Translation {
+  claim says(result.formula, condition, station, snapshot)
+
   var translator = Translator { snapshot }
   formula = translator.condition(condition, station)
   Translation { formula, gaps: translator.gaps.keys() }
 }
 
+// Whether the formula agrees with the condition, whatever the offline stations hold.
+pub spec fn says(formula: Formula, condition: Condition, here: Size, snapshot: Snapshot) -> Bool {
+  every counts: List<Int> {
+    if snapshot.allows(counts) {
+      formula.is_true(counts) == meaning.holds(condition, here, snapshot, counts)
+    }
+  }
+}
+
+spec fn is_worth(translated: Linear, number: Number, here: Size, snapshot: Snapshot) -> Bool {
+  every counts: List<Int> {
+    if snapshot.allows(counts) {
+      translated.value(counts) == meaning.value(number, here, snapshot, counts)
+    }
+  }
+}
+
 fn Translator.condition(edit self, condition: Condition, here: Size) -> Formula {
+  claim identical(@snapshot, old @snapshot)
+  claim says(result, condition, here, @snapshot)
+
   match condition {
     :compared(left, comparison, right) =>
-      :compared(comparison, @number(left, here).minus(@number(right, here)).into_term())
+      compared(@number(left, here), comparison, @number(right, here))
     :negated(inner) => :negated(@condition(inner, here))
     :all_of(parts) => @joined(parts, here, needs_all: true)
     :any_of(parts) => @joined(parts, here, needs_all: false)
   }
 }
 
+fn compared(take left: Linear, comparison: Comparison, take right: Linear) -> Formula {
+  claim every counts: List<Int> {
+    result.is_true(counts) == meaning.compares(left.value(counts), comparison, right.value(counts))
+  } by {
+    if left.value(counts) is some(x) and right.value(counts) is some(y) {
+      ratio.sign_of_difference(x, y)
+    }
+  }
+
+  :compared(comparison, left.minus(right).into_term())
+}
+
 // Builds a balanced tree, so that a long run of `and` or `or` stays shallow.
 fn Translator.joined(edit self, parts: [Condition], here: Size, needs_all: Bool) -> Formula {
   require parts.size > 0
+  claim identical(@snapshot, old @snapshot)
+  claim every counts: List<Int> {
+    if @snapshot.allows(counts) {
+      result.is_true(counts)
+        == if needs_all {
+          every part in parts { meaning.holds(part, here, @snapshot, counts) }
+        } else {
+          any part in parts { meaning.holds(part, here, @snapshot, counts) }
+        }
+    }
+  }
 
   if parts is [only] { return @condition(only, here) }
   left = @joined(parts[..parts.size / 2], here, needs_all)
@@ -38,16 +86,18 @@ fn Translator.joined(edit self, parts: [Condition], here: Size, needs_all: Bool)
 }
 
 fn Translator.number(edit self, number: Number, here: Size) -> Linear {
+  claim identical(@snapshot, old @snapshot)
+  claim is_worth(result, number, here, @snapshot)
+
   match number {
     :literal(value) => linear.known(value)
     :reading(reading, station) => @reading(reading, station else here)
     :negative(inner) => linear.whole(0).minus(@number(inner, here))
     :reciprocal(inner) => @number(inner, here).reciprocal() else @gap(:zero_divisor(here))
-    :sum(parts) => linear.sum(parts.map(part => @number(part, here)))
-    :product(parts) => linear.product(parts.map(part => @number(part, here)))
+    :sum(parts) => linear.sum(@each_part(parts, here))
+    :product(parts) => linear.product(@each_part(parts, here))
     :nearby(aggregate, inner, meters) => {
-      neighbors = @snapshot.neighbors(here, meters)
-      values = neighbors.map(neighbor => @number(inner, neighbor))
+      values = @at_each(inner, @snapshot.neighbors(here, meters))
       match aggregate {
         :sum => linear.sum(values)
         :min => linear.extreme(values, least: true) else @gap(:no_neighbors(here))
@@ -57,9 +107,60 @@ fn Translator.number(edit self, number: Number, here: Size) -> Linear {
   }
 }
 
+fn Translator.each_part(edit self, parts: [Number], here: Size) -> List<Linear> {
+  claim identical(@snapshot, old @snapshot)
+  claim every counts: List<Int> {
+    if @snapshot.allows(counts) {
+      linear.values(result, counts)
+        == parts.map(part => meaning.value(part, here, @snapshot, counts))
+    }
+  }
+
+  var translated = List<Linear>()
+  for at, part in parts {
+    invariant identical(@snapshot, old @snapshot) and translated.size == at
+    invariant every i in 0..at { is_worth(translated[i], parts[i], here, @snapshot) }
+
+    translated.push(@number(part, here))
+  }
+
+  translated
+}
+
+fn Translator.at_each(edit self, number: Number, stations: [Size]) -> List<Linear> {
+  claim identical(@snapshot, old @snapshot)
+  claim every counts: List<Int> {
+    if @snapshot.allows(counts) {
+      linear.values(result, counts) == meaning.values_at(number, stations, @snapshot, counts)
+    }
+  }
+
+  var translated = List<Linear>()
+  for at, station in stations {
+    invariant identical(@snapshot, old @snapshot) and translated.size == at
+    invariant every i in 0..at { is_worth(translated[i], number, stations[i], @snapshot) }
+
+    translated.push(@number(number, station))
+  }
+
+  translated
+}
+
 fn Translator.reading(self, reading: Reading, index: Size) -> Linear {
+  claim is_worth(result, :reading(reading, index), index, @snapshot)
+
   station = @snapshot.stations[index]
   bikes = if station.bikes is some(count) { linear.whole(count) } else { linear.unknown(index) }
+  prove every counts: List<Int> {
+    if @snapshot.allows(counts) {
+      algebra.subtract(ratio.whole(station.capacity), bikes.value(counts))
+        == ratio.whole(station.capacity - counts[index])
+    }
+  } by {
+    ratio.whole_arithmetic(ratio.whole(counts[index]), ratio.whole(-1))
+    ratio.whole_arithmetic(ratio.whole(station.capacity), ratio.whole(-counts[index]))
+  }
+
   match reading {
     :bikes => bikes
     :docks => linear.whole(station.capacity).minus(bikes)
