@@ -1,5 +1,7 @@
 // Runs the triggers, and words their results.
 import unicode
+import ./formula { Span }
+import ./rules
 import ./snapshot { Snapshot }
 import ./syntax { Trigger }
 import ./translate { Gap }
@@ -13,22 +15,73 @@ pub fn run(
   snapshot: Snapshot,
   effort: Size = verdict.default_effort,
 ) -> List<Outcome> {
+  claim answer(result, questions(triggers, snapshot), snapshot)
+
   spans = snapshot.spans()
   var outcomes = List<Outcome>()
-  for trigger in triggers {
+  for at, trigger in triggers {
+    invariant answer(outcomes, questions(triggers[..at], snapshot), snapshot)
+
+    spec asked = questions(triggers[..at], snapshot)
     (first, end) = if trigger.station is some(only) { (only, only + 1) } else { (0, spans.size) }
     for station in first..end {
-      translation = translate.translate(trigger.condition, station, snapshot)
-      outcomes.push(Outcome {
-        trigger: trigger.name,
-        station,
-        verdict: verdict.decide(translation.formula, spans, effort),
-        gaps: translation.gaps,
-      })
+      invariant answer(outcomes, asked + at_stations(trigger, first, station), snapshot)
+
+      outcomes.push(run_one(trigger, station, snapshot, spans, effort))
     }
+
+    prove identical(triggers[..at + 1][..at], triggers[..at])
   }
 
   outcomes
+}
+
+fn run_one(
+  trigger: Trigger,
+  station: Size,
+  snapshot: Snapshot,
+  spans: [Span],
+  effort: Size,
+) -> Outcome {
+  proved require snapshot.has_spans(spans)
+  claim result.answers(Question { trigger, station }, snapshot)
+
+  translation = translate.translate(trigger.condition, station, snapshot)
+  Outcome {
+    trigger: trigger.name,
+    station,
+    verdict: verdict.decide(translation.formula, spans, effort),
+    gaps: translation.gaps,
+  }
+}
+
+spec data Question { trigger: Trigger, station: Int }
+
+// Each trigger at its own station, or else at all of them.
+spec fn questions(triggers: [Trigger], snapshot: Snapshot) -> [Question] {
+  last = triggers.last() else return []
+  questions(triggers[..triggers.size - 1], snapshot)
+    + if last.station is some(only) {
+      at_stations(last, only, only + 1)
+    } else {
+      at_stations(last, 0, snapshot.stations.size)
+    }
+}
+
+spec fn at_stations(trigger: Trigger, first: Int, end: Int) -> [Question] {
+  range_list(first, end).map(station => Question { trigger, station })
+}
+
+spec fn answer(outcomes: [Outcome], asked: [Question], snapshot: Snapshot) -> Bool {
+  outcomes.size == asked.size
+    and every i, outcome in outcomes { outcome.answers(asked[i], snapshot) }
+}
+
+spec fn Outcome.answers(self, question: Question, snapshot: Snapshot) -> Bool {
+  opaque
+  @trigger == question.trigger.name
+    and @station == question.station
+    and rules.are_kept(@verdict, question.trigger.condition, @station, snapshot)
 }
 
 // One line for each outcome, in aligned columns.

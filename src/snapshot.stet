@@ -111,11 +111,19 @@ spec fn Snapshot.in_reach_before(self, end: Int, center: Size, meters: F64) -> [
 // The bikes that each station may hold.
 pub fn Snapshot.spans(self) -> List<Span> {
   claim every counts: List<Int> { formula.fits(counts, result) == @allows(counts) }
+  claim @has_spans(result)
 
   @stations.map(station => match station.bikes {
     some(bikes) => Span { low: bikes, high: bikes }
     none => Span { low: 0, high: station.capacity }
   })
+}
+
+pub spec fn Snapshot.has_spans(self, spans: [Span]) -> Bool {
+  spans.size == @stations.size and every i, station in @stations {
+    spans[i].low == (station.bikes else 0)
+      and spans[i].high == (station.bikes else station.capacity)
+  }
 }
 
 // An offline station could hold anything from zero bikes to its capacity.

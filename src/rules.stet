@@ -1,0 +1,34 @@
+// The rules in NOTES.md, for a condition as the dispatcher wrote it. `report.run` is proved to keep
+// them in every outcome. None of this is built.
+import ./meaning { holds }
+import ./snapshot { Snapshot }
+import ./syntax { Condition }
+import ./verdict { Verdict }
+
+pub spec fn are_kept(
+  verdict: Verdict,
+  condition: Condition,
+  here: Size,
+  snapshot: Snapshot,
+) -> Bool {
+  always_holds = is_always(true, condition, here, snapshot)
+  never_holds = is_always(false, condition, here, snapshot)
+  match verdict {
+    :fired => always_holds  // Rule 1.
+    :quiet => never_holds   // Rule 2.
+    :uncertain(doubt) => (doubt.gave_up or not (always_holds or never_holds))
+      and are_offline(doubt.stations, snapshot)  // Rule 5.
+  }
+}
+
+spec fn is_always(answer: Bool, condition: Condition, here: Size, snapshot: Snapshot) -> Bool {
+  every counts: List<Int> {
+    if snapshot.allows(counts) { holds(condition, here, snapshot, counts) == answer }
+  }
+}
+
+spec fn are_offline(named: [Size], snapshot: Snapshot) -> Bool {
+  named.size > 0 and every index in named {
+    snapshot.stations.get(index) is some(station) and station.bikes is none
+  }
+}
