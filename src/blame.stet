@@ -1,16 +1,23 @@
 // Finds the stations that keep a formula from being settled.
-import ./formula { Comparison, Formula, Span, Term }
+part proofs/blame
+
+import ./algebra { add }
+import ./formula { Comparison, Formula, Span, Term, fits }
 import ./fraction { Fraction }
 import ./range { Operator, Range }
+import ./ratio { Ratio }
 
 // Returns each station once, in the snapshot's order. The list is empty just when the formula's
 // estimate is settled.
 pub fn stations_behind(formula: Formula, spans: [Span]) -> List<Size> {
   claim are_unknown(result, spans)
+  claim are_all_that_matter(result, formula, spans)
 
   var stations = in_formula(formula, spans)
+  spec found = stations
   stations.sort()
   stations.dedup()
+  prove every station in found { stations.has(station) }
   stations
 }
 
@@ -20,13 +27,40 @@ pub spec fn are_unknown(stations: [Size], spans: [Span]) -> Bool {
   }
 }
 
+// Once these stations are counted, no other can change the answer.
+pub spec fn are_all_that_matter(stations: [Size], formula: Formula, spans: [Span]) -> Bool {
+  every a: List<Int> {
+    every b: List<Int> {
+      if agree(a, b, stations, spans) { formula.is_true(a) == formula.is_true(b) }
+    }
+  }
+}
+
+// Whether both lists of counts are possible, and they're the same at these stations.
+pub spec fn agree(a: [Int], b: [Int], stations: [Size], spans: [Span]) -> Bool {
+  fits(a, spans)
+    and fits(b, spans)
+    and every station in stations { a.get(station) == b.get(station) }
+}
+
 fn in_formula(formula: Formula, spans: [Span]) -> List<Size> {
   claim are_unknown(result, spans)
+  claim are_all_that_matter(result, formula, spans)
 
   if formula.estimate(spans) is not none { return [] }
   match formula {
-    :compared(comparison, term) =>
-      in_term(term, Context { comparison, rest: Range.exactly(Fraction.whole(0)) }, spans)
+    :compared(comparison, term) => {
+      context = Context { comparison, rest: Range.exactly(Fraction.whole(0)) }
+      prove every x: Ratio? {
+        every y: Ratio? {
+          if context.confuses(x, y) { comparison.is_true(x) == comparison.is_true(y) }
+        }
+      } by {
+        gives_one_answer(context, x, y)
+      }
+
+      in_term(term, context, spans)
+    }
     :negated(inner) => in_formula(inner, spans)
     :both(left, right) | :either(left, right) => in_formula(left, spans) + in_formula(right, spans)
   }
@@ -36,8 +70,32 @@ fn in_formula(formula: Formula, spans: [Span]) -> List<Size> {
 // what lets `max(bikes within 1km) > 12` leave out a station that has only 12 docks.
 type Context { comparison: Comparison, rest: Range }
 
+// Whether the comparison can't tell two values of the term apart, whatever the rest comes to.
+spec fn Context.confuses(self, x: Ratio?, y: Ratio?) -> Bool {
+  every rest: Ratio? {
+    if @rest.holds(rest) {
+      side(@comparison, add(x, rest)) == side(@comparison, add(y, rest))
+    }
+  }
+}
+
+// Which side of the comparison's limit a total is on. Only `==` and `!=` have a third, at zero.
+spec fn side(comparison: Comparison, total: Ratio?) -> Int? {
+  sign = (try total).sign()
+  match comparison {
+    :less | :at_least => if sign < 0 { -1 } else { 1 }
+    :at_most | :greater => if sign > 0 { 1 } else { -1 }
+    :equal | :unequal => sign
+  }
+}
+
 fn in_term(term: Term, context: Context, spans: [Span]) -> List<Size> {
   claim are_unknown(result, spans)
+  claim every a: List<Int> {
+    every b: List<Int> {
+      if agree(a, b, result, spans) { context.confuses(term.value(a), term.value(b)) }
+    }
+  }
 
   if term is :bikes(station) and spans[station].low == spans[station].high { return [] }
   values = term.range(spans)
@@ -49,22 +107,68 @@ fn in_term(term: Term, context: Context, spans: [Span]) -> List<Size> {
     :combined(operator, left, right) => {
       left_values = left.range(spans)
       right_values = right.range(spans)
-      var stations = List<Size>()
-      if can_matter(operator, left_values, right_values) {
-        stations += in_term(left, context.beside(operator, right_values), spans)
+      in_left = in_operand(left, left_values, operator, right_values, context, spans)
+      in_right = in_operand(right, right_values, operator, left_values, context, spans)
+
+      // The counts can be changed in one operand, and then in the other.
+      prove every a: List<Int> {
+        every b: List<Int> {
+          if agree(a, b, in_left + in_right, spans) {
+            context.confuses(term.value(a), term.value(b))
+          }
+        }
+      } by {
+        prove agree(a, b, in_left, spans) and agree(a, b, in_right, spans)
+        one_at_a_time(
+          context,
+          operator,
+          left.value(a),
+          left.value(b),
+          right.value(a),
+          right.value(b),
+        )
       }
 
-      if can_matter(operator, right_values, left_values) {
-        stations += in_term(right, context.beside(operator, left_values), spans)
-      }
-
-      stations
+      in_left + in_right
     }
   }
 }
 
+fn in_operand(
+  operand: Term,
+  values: Range,
+  operator: Operator,
+  other: Range,
+  context: Context,
+  spans: [Span],
+) -> List<Size> {
+  proved require every counts: List<Int> {
+    if fits(counts, spans) { values.holds(operand.value(counts)) }
+  }
+
+  claim are_unknown(result, spans)
+  claim every a: List<Int> {
+    every b: List<Int> {
+      every z: Ratio? {
+        if agree(a, b, result, spans) and other.holds(z) {
+          context.confuses(operator.apply(operand.value(a), z), operator.apply(operand.value(b), z))
+        }
+      }
+    }
+  }
+
+  if not can_matter(operator, values, other) { return [] }
+  in_term(operand, context.beside(operator, other), spans)
+}
+
 // An operand of a minimum or a maximum doesn't matter if it can never beat the other one.
 fn can_matter(operator: Operator, operand: Range, other: Range) -> Bool {
+  claim every x: Ratio? {
+    every z: Ratio? {
+      if not result and operand.holds(x) and other.holds(z) { operator.apply(x, z) == z }
+    }
+  }
+
   :between(low, high) = operand else return true
   :between(other_low, other_high) = other else return true
   match operator {
@@ -75,16 +179,48 @@ fn can_matter(operator: Operator, operand: Range, other: Range) -> Bool {
 }
 
 fn Context.is_settled_by(self, values: Range) -> Bool {
+  claim every x: Ratio? {
+    every y: Ratio? {
+      if result and values.holds(x) and values.holds(y) { @confuses(x, y) }
+    }
+  }
+
   // Having no value would spoil a minimum or a maximum that this term otherwise leaves alone.
   if values is :between_or_none(_, _) { return false }
   @comparison.estimate(values.combine(:plus, @rest)) is not none
 }
 
 // The context of a term whose effect can't be traced, so that any change in it may matter.
-fn Context.lost(self) -> Context { Context { ..self, rest: :anything } }
+fn Context.lost(self) -> Context {
+  claim every x: Ratio? {
+    every y: Ratio? {
+      if result.confuses(x, y) { x == y }
+    }
+  } by {
+    tells_all_apart(result, x, y)
+  }
+
+  Context { ..self, rest: :anything }
+}
 
 // The context of one operand, given the range of the other.
 fn Context.beside(self, operator: Operator, other: Range) -> Context {
+  claim every x: Ratio? {
+    every y: Ratio? {
+      every z: Ratio? {
+        if other.holds(z) and result.confuses(x, y) {
+          @confuses(operator.apply(x, z), operator.apply(y, z))
+        }
+      }
+    }
+  } by {
+    match operator {
+      :lesser | :greater => through_extreme(self, operator, x, y, z)
+      :plus => through_sum(self, result, x, y, z)
+      :times => if x != y and z is some(factor) { through_product(self, result, x, y, factor) }
+    }
+  }
+
   match operator {
     :lesser | :greater => self
     :plus => Context { ..self, rest: @rest.combine(:plus, other) }

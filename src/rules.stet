@@ -18,6 +18,7 @@ pub spec fn are_kept(
     :quiet => never_holds   // Rule 2.
     :uncertain(doubt) => (doubt.gave_up or not (always_holds or never_holds))
       and are_offline(doubt.stations, snapshot)  // Rule 5.
+      and are_all_that_matter(doubt.stations, condition, here, snapshot)
   }
 }
 
@@ -30,5 +31,23 @@ spec fn is_always(answer: Bool, condition: Condition, here: Size, snapshot: Snap
 spec fn are_offline(named: [Size], snapshot: Snapshot) -> Bool {
   named.size > 0 and every index in named {
     snapshot.stations.get(index) is some(station) and station.bikes is none
+  }
+}
+
+// Once the named stations are counted, no other can change the answer.
+spec fn are_all_that_matter(
+  named: [Size],
+  condition: Condition,
+  here: Size,
+  snapshot: Snapshot,
+) -> Bool {
+  every a: List<Int> {
+    every b: List<Int> {
+      if snapshot.allows(a)
+          and snapshot.allows(b)
+          and every index in named { a.get(index) == b.get(index) } {
+        holds(condition, here, snapshot, a) == holds(condition, here, snapshot, b)
+      }
+    }
   }
 }

@@ -26,6 +26,7 @@ pub spec fn Verdict.is_right(self, formula: Formula, spans: [Span]) -> Bool {
     :fired => is_always(formula, spans, true)
     :quiet => is_always(formula, spans, false)
     :uncertain(doubt) => blame.are_unknown(doubt.stations, spans)
+      and blame.are_all_that_matter(doubt.stations, formula, spans)
       and (doubt.gave_up
         or not (is_always(formula, spans, true) or is_always(formula, spans, false)))
   }

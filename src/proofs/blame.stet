@@ -1,0 +1,134 @@
+// Why a station that isn't named can't change the answer.
+part of blame
+
+proof fn gives_one_answer(context: Context, x: Ratio?, y: Ratio?) {
+  require context.rest.holds(ratio.whole(0)), context.confuses(x, y)
+  claim context.comparison.is_true(x) == context.comparison.is_true(y)
+
+  algebra.zero_and_one(x)
+  algebra.zero_and_one(y)
+}
+
+// If the rest can be anything, it can be the opposite of either value.
+proof fn tells_all_apart(context: Context, x: Ratio?, y: Ratio?) {
+  require context.rest is :anything, context.confuses(x, y)
+  claim x == y
+
+  prove side(context.comparison, add(x, ratio.whole(0)))
+    == side(context.comparison, add(y, ratio.whole(0)))
+
+  if x is some(a) and y is some(b) {
+    prove side(context.comparison, algebra.subtract(a, a))
+      == side(context.comparison, algebra.subtract(b, a))
+    prove side(context.comparison, algebra.subtract(a, b))
+      == side(context.comparison, algebra.subtract(b, b))
+    ratio.sign_of_difference(a, a)
+    ratio.sign_of_difference(a, b)
+    ratio.sign_of_difference(b, a)
+    ratio.sign_of_difference(b, b)
+  }
+}
+
+proof fn one_at_a_time(
+  context: Context,
+  operator: Operator,
+  x: Ratio?,
+  new_x: Ratio?,
+  y: Ratio?,
+  new_y: Ratio?,
+) {
+  require context.confuses(operator.apply(x, y), operator.apply(new_x, y))
+  require context.confuses(operator.apply(y, new_x), operator.apply(new_y, new_x))
+  claim context.confuses(operator.apply(x, y), operator.apply(new_x, new_y))
+
+  algebra.commutes(operator, new_x, y)
+  algebra.commutes(operator, new_x, new_y)
+}
+
+// The side of a minimum is the lesser of its operands' sides, and likewise for a maximum.
+proof fn through_extreme(context: Context, operator: Operator, x: Ratio?, y: Ratio?, z: Ratio?) {
+  require operator is :lesser | :greater, context.confuses(x, y)
+  claim context.confuses(operator.apply(x, z), operator.apply(y, z))
+
+  prove every rest: Ratio? {
+    if context.rest.holds(rest) {
+      side(context.comparison, add(operator.apply(x, z), rest))
+        == side(context.comparison, add(operator.apply(y, z), rest))
+    }
+  } by {
+    prove side(context.comparison, add(x, rest)) == side(context.comparison, add(y, rest))
+    if x is some(a) and y is some(b) and z is some(c) and rest is some(r) {
+      sides_keep_order(context.comparison, a, c, r)
+      sides_keep_order(context.comparison, c, a, r)
+      sides_keep_order(context.comparison, b, c, r)
+      sides_keep_order(context.comparison, c, b, r)
+    }
+  }
+}
+
+proof fn sides_keep_order(comparison: Comparison, a: Ratio, b: Ratio, rest: Ratio) {
+  claim side(comparison, add(a, rest)) is some(low)
+    and side(comparison, add(b, rest)) is some(high)
+    and (low <= high or not a.at_most(b))
+
+  if a.at_most(b) { ratio.plus_keeps_order(a, rest, b, rest) }
+}
+
+proof fn through_sum(outer: Context, inner: Context, x: Ratio?, y: Ratio?, z: Ratio?) {
+  require inner.comparison == outer.comparison, inner.confuses(x, y)
+  require every rest: Ratio? {
+    if outer.rest.holds(rest) { inner.rest.holds(add(rest, z)) }
+  }
+
+  claim outer.confuses(add(x, z), add(y, z))
+
+  prove every rest: Ratio? {
+    if outer.rest.holds(rest) {
+      side(outer.comparison, add(add(x, z), rest)) == side(outer.comparison, add(add(y, z), rest))
+    }
+  } by {
+    algebra.commutes(:plus, rest, z)
+    algebra.associates(:plus, x, z, rest)
+    algebra.associates(:plus, y, z, rest)
+  }
+}
+
+// Both sides of the comparison are divided by the factor.
+proof fn through_product(outer: Context, inner: Context, x: Ratio?, y: Ratio?, factor: Ratio) {
+  require factor.sign() != 0, inner.confuses(x, y)
+  require inner.comparison
+    == if factor.sign() < 0 { mirrored(outer.comparison) } else { outer.comparison }
+  require every rest: Ratio? {
+    if outer.rest.holds(rest) {
+      inner.rest.holds(algebra.multiply(rest, factor.reciprocal()))
+    }
+  }
+
+  claim outer.confuses(algebra.multiply(x, factor), algebra.multiply(y, factor))
+
+  prove every rest: Ratio? {
+    if outer.rest.holds(rest) {
+      side(outer.comparison, add(algebra.multiply(x, factor), rest))
+        == side(outer.comparison, add(algebra.multiply(y, factor), rest))
+    }
+  } by {
+    divided = algebra.multiply(rest, factor.reciprocal())
+    prove side(inner.comparison, add(x, divided)) == side(inner.comparison, add(y, divided))
+    divides_through(x, factor, rest)
+    divides_through(y, factor, rest)
+    if add(x, divided) is some(total) { ratio.sign_of_product(total, factor) }
+    if add(y, divided) is some(total) { ratio.sign_of_product(total, factor) }
+  }
+}
+
+proof fn divides_through(x: Ratio?, factor: Ratio, rest: Ratio?) {
+  require factor.sign() != 0
+  claim add(algebra.multiply(x, factor), rest)
+    == algebra.multiply(add(x, algebra.multiply(rest, factor.reciprocal())), factor)
+
+  ratio.reciprocal_cancels(factor)
+  algebra.distributes(x, algebra.multiply(rest, factor.reciprocal()), factor)
+  algebra.associates(:times, rest, factor.reciprocal(), factor)
+  algebra.commutes(:times, factor.reciprocal(), factor)
+  algebra.zero_and_one(rest)
+}
