@@ -65,9 +65,79 @@ pub spec fn Comparison.is_true(self, value: Ratio?) -> Bool {
   }
 }
 
+// Whether each station is at one end of its span in `from`, and at the other in `to`.
+pub spec fn are_opposite(from: [Int], to: [Int], spans: [Span]) -> Bool {
+  fits(from, spans) and fits(to, spans) and every i, span in spans {
+    min(from[i], to[i]) == span.low and max(from[i], to[i]) == span.high
+  }
+}
+
+pub spec fn gains(station: Int, from: [Int], to: [Int]) -> Bool {
+  bikes_at(station, from).top <= bikes_at(station, to).top
+}
+
+// Whether every count that the term mentions pushes it up, or leaves it alone, on the way from one
+// list of counts to the other.
+pub spec fn Term.rises(self, from: [Int], to: [Int]) -> Bool {
+  match self {
+    :constant(_) => true
+    :no_value => false
+    :bikes(station) => gains(station, from, to)
+    :reciprocal(inner) =>
+      inner.rises(to, from) and range.keeps_sign(inner.value(from), inner.value(to))
+    :combined(:times, left, right) => {
+      if left is :constant(factor) {
+        if factor.exact().sign() >= 0 and right.rises(from, to) { return true }
+        if factor.exact().sign() <= 0 and right.rises(to, from) { return true }
+      }
+
+      left.rises(from, to)
+        and range.is_nonnegative(left.value(from))
+        and right.rises(from, to)
+        and range.is_nonnegative(right.value(from))
+    }
+    :combined(_, left, right) => left.rises(from, to) and right.rises(from, to)
+  }
+}
+
+// Whether the known counts settle the formula.
+pub spec fn Formula.is_settled(self, answer: Bool, spans: [Span]) -> Bool {
+  match self {
+    :compared(comparison, term) => any from: List<Int> {
+      any to: List<Int> {
+        are_opposite(from, to, spans) and comparison.is_settled(answer, term, from, to)
+      }
+    }
+    :negated(inner) => inner.is_settled(not answer, spans)
+    :both(left, right) if answer => left.is_settled(true, spans) and right.is_settled(true, spans)
+    :both(left, right) => left.is_settled(false, spans) or right.is_settled(false, spans)
+    :either(left, right) if answer => left.is_settled(true, spans) or right.is_settled(true, spans)
+    :either(left, right) => left.is_settled(false, spans) and right.is_settled(false, spans)
+  }
+}
+
+pub spec fn Comparison.is_settled(self, answer: Bool, term: Term, from: [Int], to: [Int]) -> Bool {
+  (least, greatest) = (term.value(from), term.value(to))
+  crosses_zero = Comparison.less.is_true(least) and Comparison.greater.is_true(greatest)
+  term.rises(from, to)
+    and @is_true(least) == answer
+    and @is_true(greatest) == answer
+    and not crosses_zero
+}
+
 pub fn Term.range(self, spans: [Span]) -> Range {
   claim every counts: List<Int> {
     if fits(counts, spans) { result.holds(@value(counts)) }
+  }
+
+  claim every from: List<Int> {
+    every to: List<Int> {
+      if are_opposite(from, to, spans) and @rises(from, to) {
+        result.runs(@value(from), @value(to))
+      }
+    }
+  } by {
+    prove are_opposite(to, from, spans)
   }
 
   match self {
@@ -129,6 +199,9 @@ pub fn Formula.estimate(self, spans: [Span]) -> Bool? {
       if fits(counts, spans) { @is_true(counts) == answer }
     }
   }
+
+  claim if @is_settled(true, spans) { result == true }
+  claim if @is_settled(false, spans) { result == false }
 
   match self {
     :compared(comparison, term) => comparison.estimate(term.range(spans))

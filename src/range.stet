@@ -18,6 +18,14 @@ pub spec fn Range.holds(self, value: Ratio?) -> Bool {
   }
 }
 
+// Whether these are the range's very ends.
+pub spec fn Range.runs(self, least: Ratio?, greatest: Ratio?) -> Bool {
+  self is :between(low, high)
+    and least == low.exact()
+    and greatest == high.exact()
+    and low.exact().at_most(high.exact())
+}
+
 pub type Operator = plus | times | lesser | greater
 
 pub spec fn Operator.apply(self, left: Ratio?, right: Ratio?) -> Ratio? {
@@ -43,6 +51,13 @@ pub fn Operator.calculate(self, left: Fraction, right: Fraction) -> Fraction {
 }
 
 pub spec fn reciprocal_of(value: Ratio?) -> Ratio? { (try value).reciprocal() }
+
+pub spec fn is_nonnegative(value: Ratio?) -> Bool { value is some(x) and x.sign() >= 0 }
+
+// Whether both are positive, or both are negative.
+pub spec fn keeps_sign(a: Ratio?, b: Ratio?) -> Bool {
+  a is some(x) and b is some(y) and x.sign() != 0 and x.sign() == y.sign()
+}
 
 pub fn Range.exactly(value: Fraction) -> Range { :between(value, value) }
 
@@ -70,20 +85,69 @@ pub fn Range.combine(self, operator: Operator, other: Range) -> Range {
     }
   }
 
+  claim is_tight(result, operator, self, other)
+
   if self is :no_value or other is :no_value { return :no_value }
   (low, high) = @ends() else return :anything
   (other_low, other_high) = other.ends() else return :anything
-  (result_low, result_high) = match operator {
-    :plus => sum_bounds(low, high, other_low, other_high)
-    :times => product_bounds(low, high, other_low, other_high)
-    :lesser => (low.lesser(other_low), high.lesser(other_high))
-    :greater => (low.greater(other_low), high.greater(other_high))
-  }
-
+  (result_low, result_high) = bounds(operator, low, high, other_low, other_high)
   if self is :between(_, _) and other is :between(_, _) {
     :between(result_low, result_high)
   } else {
     :between_or_none(result_low, result_high)
+  }
+}
+
+// Whether a result is no wider than it has to be.
+pub spec fn is_tight(combined: Range, operator: Operator, left: Range, right: Range) -> Bool {
+  :between(a, b) = left else return true
+  :between(c, d) = right else return true
+  combined is :between(low, high)
+    and are_reached(low.exact(), high.exact(), operator, a.exact(), b.exact(), c.exact(), d.exact())
+}
+
+// The ends of a result, if one operand runs from a to b and the other from c to d. For a product,
+// this only covers a known factor, and operands that can't be negative.
+spec fn are_reached(
+  low: Ratio,
+  high: Ratio,
+  operator: Operator,
+  a: Ratio,
+  b: Ratio,
+  c: Ratio,
+  d: Ratio,
+) -> Bool {
+  opaque
+  if not a.at_most(b) or not c.at_most(d) { return true }
+  is_rising = operator is not :times or (a.sign() >= 0 and (a == b or c.sign() >= 0))
+  is_falling = operator is :times and a == b and a.sign() <= 0
+  (if is_rising {
+    low.at_most(high) and operator.apply(a, c) == low and operator.apply(b, d) == high
+  })
+    and (if is_falling {
+      low.at_most(high) and a.times(d) == low and a.times(c) == high
+    })
+}
+
+proof fn ends_keep_order(a: Ratio, b: Ratio, c: Ratio, d: Ratio) {
+  claim if a.at_most(b) and c.at_most(d) {
+    a.plus(c).at_most(b.plus(d))
+      and (if a.sign() >= 0 { a.times(c).at_most(a.times(d)) })
+      and (if a.sign() <= 0 { a.times(d).at_most(a.times(c)) })
+      and (if c.sign() >= 0 {
+        a.times(c).at_most(b.times(c)) and a.times(d).at_most(b.times(d))
+      })
+  }
+
+  if a.at_most(b) and c.at_most(d) {
+    ratio.plus_keeps_order(a, c, b, d)
+    ratio.times_follows_sign(a, c, d)
+    ratio.times_follows_sign(c, a, b)
+    ratio.times_follows_sign(d, a, b)
+    ratio.times_commutes(a, c)
+    ratio.times_commutes(a, d)
+    ratio.times_commutes(b, c)
+    ratio.times_commutes(b, d)
   }
 }
 
@@ -98,6 +162,14 @@ pub fn Range.reciprocal(self) -> Range {
       ratio.reciprocal_reverses_order(low.exact(), value)
       ratio.reciprocal_reverses_order(value, high.exact())
     }
+  }
+
+  claim if self is :between(low, high)
+      and low.exact().at_most(high.exact())
+      and keeps_sign(low.exact(), high.exact()) {
+    result.runs(high.exact().reciprocal(), low.exact().reciprocal())
+  } by {
+    if self is :between(low, high) { ratio.reciprocal_reverses_order(low.exact(), high.exact()) }
   }
 
   (low, high) = @ends() else return self
@@ -160,6 +232,39 @@ spec fn lies(x: Ratio, low: Fraction, high: Fraction) -> Bool {
   low.exact().at_most(x) and x.at_most(high.exact())
 }
 
+fn bounds(
+  operator: Operator,
+  a: Fraction,
+  b: Fraction,
+  c: Fraction,
+  d: Fraction,
+) -> (Fraction, Fraction) {
+  claim every x: Ratio {
+    every y: Ratio {
+      if lies(x, a, b) and lies(y, c, d) {
+        operator.apply(x, y) is some(z) and lies(z, result.0, result.1)
+      }
+    }
+  }
+
+  claim are_reached(
+    result.0.exact(),
+    result.1.exact(),
+    operator,
+    a.exact(),
+    b.exact(),
+    c.exact(),
+    d.exact(),
+  )
+
+  match operator {
+    :plus => sum_bounds(a, b, c, d)
+    :times => product_bounds(a, b, c, d)
+    :lesser => (a.lesser(c), b.lesser(d))
+    :greater => (a.greater(c), b.greater(d))
+  }
+}
+
 fn sum_bounds(a: Fraction, b: Fraction, c: Fraction, d: Fraction) -> (Fraction, Fraction) {
   claim every x: Ratio {
     every y: Ratio {
@@ -170,6 +275,18 @@ fn sum_bounds(a: Fraction, b: Fraction, c: Fraction, d: Fraction) -> (Fraction, 
 
     // The same holds at the upper end.
     ratio.plus_keeps_order(x, y, b.exact(), d.exact())
+  }
+
+  claim are_reached(
+    result.0.exact(),
+    result.1.exact(),
+    :plus,
+    a.exact(),
+    b.exact(),
+    c.exact(),
+    d.exact(),
+  ) by {
+    ends_keep_order(a.exact(), b.exact(), c.exact(), d.exact())
   }
 
   (a.plus(c), b.plus(d))
@@ -200,6 +317,18 @@ fn product_bounds(a: Fraction, b: Fraction, c: Fraction, d: Fraction) -> (Fracti
     ratio.times_follows_sign(y, a.exact(), x)
     ratio.times_follows_sign(y, x, b.exact())
     ratio.times_commutes(y, x)
+  }
+
+  claim are_reached(
+    result.0.exact(),
+    result.1.exact(),
+    :times,
+    a.exact(),
+    b.exact(),
+    c.exact(),
+    d.exact(),
+  ) by {
+    ends_keep_order(a.exact(), b.exact(), c.exact(), d.exact())
   }
 
   (low_by_a, high_by_a) = scaled_bounds(a, c, d)

@@ -149,6 +149,11 @@ pub proof fn at_most_is_total(a: Ratio, b: Ratio) {
   if a.at_most(b) and b.at_most(a) { lowest_terms_are_unique(a.top, a.bottom, b.top, b.bottom) }
 }
 
+pub proof fn order_of_wholes(a: Ratio, b: Ratio) {
+  about a.at_most(b)
+  claim if a.is_whole() and b.is_whole() { a.at_most(b) == (a.top <= b.top) }
+}
+
 pub proof fn sign_keeps_order(a: Ratio, b: Ratio) {
   about a.at_most(b)
   claim if a.at_most(b) { a.sign() <= b.sign() }

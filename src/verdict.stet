@@ -20,13 +20,15 @@ pub spec fn is_always(formula: Formula, spans: [Span], answer: Bool) -> Bool {
   }
 }
 
-// A verdict never says more than is true, and unless it gave up, it says no less.
+// A verdict never says more than is true, and unless it gave up, it says no less. It never gives up
+// on what the known counts settle.
 pub spec fn Verdict.is_right(self, formula: Formula, spans: [Span]) -> Bool {
   match self {
     :fired => is_always(formula, spans, true)
     :quiet => is_always(formula, spans, false)
     :uncertain(doubt) => blame.are_unknown(doubt.stations, spans)
       and blame.are_all_that_matter(doubt.stations, formula, spans)
+      and not (formula.is_settled(true, spans) or formula.is_settled(false, spans))
       and (doubt.gave_up
         or not (is_always(formula, spans, true) or is_always(formula, spans, false)))
   }
@@ -55,6 +57,12 @@ fn without_negations(formula: Formula) -> (Formula, Bool) {
   claim result.0 == core_of(formula)
   claim every counts: List<Int> {
     formula.is_true(counts) == (result.0.is_true(counts) != result.1)
+  }
+
+  claim every spans: List<Span> {
+    every answer: Bool {
+      formula.is_settled(answer, spans) == result.0.is_settled(answer != result.1, spans)
+    }
   }
 
   :negated(inner) = formula else return (formula, false)
