@@ -117,6 +117,7 @@ pub spec fn Formula.is_settled(self, answer: Bool, spans: [Span]) -> Bool {
 }
 
 pub spec fn Comparison.is_settled(self, answer: Bool, term: Term, from: [Int], to: [Int]) -> Bool {
+  opaque
   (least, greatest) = (term.value(from), term.value(to))
   crosses_zero = Comparison.less.is_true(least) and Comparison.greater.is_true(greatest)
   term.rises(from, to)

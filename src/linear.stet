@@ -3,9 +3,9 @@
 part proofs/linear
 
 import ./algebra { add, fold, multiply }
-import ./formula { Term, bikes_at }
+import ./formula { Term, bikes_at, gains }
 import ./fraction { Fraction }
-import ./range { Operator }
+import ./range { Operator, is_nonnegative }
 import ./ratio { Ratio }
 
 // A constant, plus a multiple of each unknown count, plus any terms that aren't linear.
@@ -45,8 +45,38 @@ pub spec fn values(parts: [Linear], counts: [Int]) -> [Ratio?] {
   parts.map(part => part.value(counts))
 }
 
+// Whether each of its terms rises, as `Term.rises` has it.
+pub spec fn Linear.rises(self, from: [Int], to: [Int]) -> Bool {
+  weights_rise(@weights.entry_list(), from, to) and every term in @others { term.rises(from, to) }
+}
+
+spec fn weights_rise(weights: [Weight], from: [Int], to: [Int]) -> Bool {
+  every weight in weights { share_rises(weight.key, weight.value, from, to) }
+}
+
+spec fn share_rises(station: Int, weight: Fraction, from: [Int], to: [Int]) -> Bool {
+  sign = weight.exact().sign()
+  (if sign > 0 { gains(station, from, to) }) and (if sign < 0 { gains(station, to, from) })
+}
+
+// The factors of a product also mustn't be negative, if it's to rise with them.
+pub spec fn all_rise(operator: Operator, parts: [Linear], from: [Int], to: [Int]) -> Bool {
+  every part in parts {
+    part.rises(from, to) and (operator is not :times or is_nonnegative(part.value(from)))
+  }
+}
+
+spec fn terms_rise(operator: Operator, terms: [Term], from: [Int], to: [Int]) -> Bool {
+  every term in terms {
+    term.rises(from, to) and (operator is not :times or is_nonnegative(term.value(from)))
+  }
+}
+
 pub fn known(take value: Fraction) -> Linear {
   claim every counts: List<Int> { result.value(counts) == value.exact() }
+  claim every from: List<Int> {
+    every to: List<Int> { result.rises(from, to) }
+  }
 
   Linear { constant: value }
 }
@@ -62,6 +92,12 @@ pub fn no_value() -> Linear {
 pub fn unknown(station: Size) -> Linear {
   claim every counts: List<Int> { result.value(counts) == bikes_at(station, counts) } by {
     ratio.zero_and_one(bikes_at(station, counts))
+  }
+
+  claim every from: List<Int> {
+    every to: List<Int> {
+      if gains(station, from, to) { result.rises(from, to) }
+    }
   }
 
   Linear { weights: Map.of_pairs([(station, Fraction.whole(1))]) }
@@ -82,6 +118,12 @@ pub fn Linear.add(edit self, take other: Linear) {
     adds_by_parts(old self, other, self, counts)
   }
 
+  claim every from: List<Int> {
+    every to: List<Int> {
+      if (old self).rises(from, to) and other.rises(from, to) { @rises(from, to) }
+    }
+  }
+
   @constant = @constant.plus(other.constant)
   add_weights(edit @weights, other.weights.entry_list())
   @others.append(take other.others)
@@ -93,10 +135,26 @@ fn add_weights(edit weights: Map<Size, Fraction>, more: [Weight]) {
       == add(weighted((old weights).entry_list(), counts), weighted(more, counts))
   }
 
+  claim every from: List<Int> {
+    every to: List<Int> {
+      if weights_rise((old weights).entry_list(), from, to) and weights_rise(more, from, to) {
+        weights_rise(weights.entry_list(), from, to)
+      }
+    }
+  }
+
   for at, weight in more {
     invariant every counts: List<Int> {
       weighted(weights.entry_list(), counts)
         == add(weighted((old weights).entry_list(), counts), weighted(more[..at], counts))
+    }
+
+    invariant every from: List<Int> {
+      every to: List<Int> {
+        if weights_rise((old weights).entry_list(), from, to) and weights_rise(more, from, to) {
+          weights_rise(weights.entry_list(), from, to)
+        }
+      }
     }
 
     add_weight(edit weights, weight.key, weight.value)
@@ -121,6 +179,15 @@ fn add_weight(edit weights: Map<Size, Fraction>, station: Size, weight: Fraction
       == add(weighted((old weights).entry_list(), counts), share(station, weight, counts))
   }
 
+  claim every from: List<Int> {
+    every to: List<Int> {
+      if weights_rise((old weights).entry_list(), from, to)
+          and share_rises(station, weight, from, to) {
+        weights_rise(weights.entry_list(), from, to)
+      }
+    }
+  }
+
   total = if weights.get(station) is some(before) { before.plus(weight) } else { weight }
   spec new_weight = total
   if total.sign() == 0 { _ = weights.swap_remove(station) } else { weights[station] = total }
@@ -137,6 +204,12 @@ pub fn Linear.minus(take self, take other: Linear) -> Linear {
     result.value(counts) == algebra.subtract(@value(counts), other.value(counts))
   }
 
+  claim every from: List<Int> {
+    every to: List<Int> {
+      if @rises(from, to) and other.rises(to, from) { result.rises(from, to) }
+    }
+  }
+
   var difference = self
   difference.add(other.scaled(Fraction.whole(-1)))
   difference
@@ -147,6 +220,15 @@ fn Linear.scaled(take self, factor: Fraction) -> Linear {
     result.value(counts) == multiply(@value(counts), factor.exact())
   } by {
     scales_by_parts(self, factor, result, counts)
+  }
+
+  claim every from: List<Int> {
+    every to: List<Int> {
+      if (factor.exact().sign() >= 0 and @rises(from, to))
+          or (factor.exact().sign() <= 0 and @rises(to, from)) {
+        result.rises(from, to)
+      }
+    }
   }
 
   spec before = self
@@ -178,6 +260,14 @@ pub fn Linear.reciprocal(take self) -> Linear? {
     value_of(result, counts) == range.reciprocal_of(@value(counts))
   }
 
+  claim every from: List<Int> {
+    every to: List<Int> {
+      if @rises(to, from) and range.keeps_sign(@value(from), @value(to)) {
+        result is some(inverse) and inverse.rises(from, to)
+      }
+    }
+  }
+
   if @is_known() { return known(try @constant.reciprocal()) }
   of_term(:reciprocal(@into_term()))
 }
@@ -186,17 +276,33 @@ pub spec fn value_of(number: Linear?, counts: [Int]) -> Ratio? { (try number).va
 
 fn of_term(take term: Term) -> Linear {
   claim every counts: List<Int> { result.value(counts) == term.value(counts) }
+  claim every from: List<Int> {
+    every to: List<Int> {
+      if term.rises(from, to) { result.rises(from, to) }
+    }
+  }
 
   Linear { others: [term] }
 }
 
 pub fn sum(take parts: List<Linear>) -> Linear {
   claim every counts: List<Int> { result.value(counts) == fold(:plus, values(parts, counts)) }
+  claim every from: List<Int> {
+    every to: List<Int> {
+      if all_rise(:plus, parts, from, to) { result.rises(from, to) }
+    }
+  }
 
   var total = whole(0)
   for at, part in take parts {
     invariant every counts: List<Int> {
       total.value(counts) == fold(:plus, values((old parts)[..at], counts))
+    }
+
+    invariant every from: List<Int> {
+      every to: List<Int> {
+        if all_rise(:plus, old parts, from, to) { total.rises(from, to) }
+      }
     }
 
     total.add(part)
@@ -212,6 +318,11 @@ pub fn sum(take parts: List<Linear>) -> Linear {
 
 pub fn product(take parts: List<Linear>) -> Linear {
   claim every counts: List<Int> { result.value(counts) == fold(:times, values(parts, counts)) }
+  claim every from: List<Int> {
+    every to: List<Int> {
+      if all_rise(:times, parts, from, to) { result.rises(from, to) }
+    }
+  }
 
   (constant, open) = gather(:times, parts)
   factor = constant else Fraction.whole(1)
@@ -222,6 +333,14 @@ pub fn product(take parts: List<Linear>) -> Linear {
 pub fn extreme(take parts: List<Linear>, least: Bool) -> Linear? {
   claim every counts: List<Int> {
     value_of(result, counts) == fold(if least { :lesser } else { :greater }, values(parts, counts))
+  }
+
+  claim every from: List<Int> {
+    every to: List<Int> {
+      if parts.size > 0 and all_rise(:plus, parts, from, to) {
+        result is some(found) and found.rises(from, to)
+      }
+    }
   }
 
   operator: Operator = if least { :lesser } else { :greater }
@@ -245,8 +364,18 @@ pub fn extreme(take parts: List<Linear>, least: Bool) -> Linear? {
 
 // Works out the known parts into one constant, if there are any, and returns the rest as they are.
 fn gather(operator: Operator, take parts: List<Linear>) -> (Fraction?, List<Linear>) {
+  claim parts.is_empty() == (result.0 is none and result.1.is_empty())
   claim every counts: List<Int> {
     gathered(operator, result.0, result.1, counts) == fold(operator, values(parts, counts))
+  }
+
+  claim every from: List<Int> {
+    every to: List<Int> {
+      if all_rise(operator, parts, from, to) {
+        all_rise(operator, result.1, from, to)
+          and (if operator is :times and result.0 is some(factor) { factor.exact().sign() >= 0 })
+      }
+    }
   }
 
   var constant: Fraction? = none, open = List<Linear>()
@@ -255,6 +384,15 @@ fn gather(operator: Operator, take parts: List<Linear>) -> (Fraction?, List<Line
     invariant every counts: List<Int> {
       gathered(operator, constant, open, counts)
         == fold(operator, values((old parts)[..at], counts))
+    }
+
+    invariant every from: List<Int> {
+      every to: List<Int> {
+        if all_rise(operator, old parts, from, to) {
+          all_rise(operator, open, from, to)
+            and (if operator is :times and constant is some(factor) { factor.exact().sign() >= 0 })
+        }
+      }
     }
 
     spec (constant_before, open_before, next) = (constant, open, part)
@@ -289,12 +427,24 @@ fn joined(operator: Operator, take parts: List<Linear>) -> Linear {
     result.value(counts) == fold(operator, values(parts, counts))
   }
 
+  claim every from: List<Int> {
+    every to: List<Int> {
+      if all_rise(operator, parts, from, to) { result.rises(from, to) }
+    }
+  }
+
   if parts.size == 1 { return parts.remove(0) }
   var terms = List<Term>()
   for at, part in take parts {
     invariant terms.size == at
     invariant every counts: List<Int> {
       every i in 0..at { terms[i].value(counts) == (old parts)[i].value(counts) }
+    }
+
+    invariant every from: List<Int> {
+      every to: List<Int> {
+        if all_rise(operator, old parts, from, to) { terms_rise(operator, terms, from, to) }
+      }
     }
 
     terms.push(part.into_term())
@@ -309,6 +459,11 @@ fn joined(operator: Operator, take parts: List<Linear>) -> Linear {
 
 pub fn Linear.into_term(take self) -> Term {
   claim every counts: List<Int> { result.value(counts) == @value(counts) }
+  claim every from: List<Int> {
+    every to: List<Int> {
+      if @rises(from, to) { result.rises(from, to) }
+    }
+  }
 
   spec before = self
   multiples = @weights.entry_list().map(weight => multiple(weight.value, :bikes(weight.key)))
@@ -337,15 +492,30 @@ fn multiple(factor: Fraction, take term: Term) -> Term {
 }
 
 spec fn is_multiple(product: Term, factor: Fraction, term: Term) -> Bool {
-  every counts: List<Int> {
+  sign = factor.exact().sign()
+  (every counts: List<Int> {
     product.value(counts) == multiply(term.value(counts), factor.exact())
-  }
+  })
+    and every from: List<Int> {
+      every to: List<Int> {
+        if (sign >= 0 and term.rises(from, to)) or (sign <= 0 and term.rises(to, from)) {
+          product.rises(from, to)
+        }
+      }
+    }
 }
 
 // The tree is balanced, so that thousands of stations make it only a few levels deep.
 fn combine_all(operator: Operator, take terms: List<Term>) -> Term {
   require terms.size > 0
   claim every counts: List<Int> { result.value(counts) == combined(operator, terms, counts) }
+  claim every from: List<Int> {
+    every to: List<Int> {
+      if terms_rise(operator, terms, from, to) {
+        result.rises(from, to) and (operator is not :times or is_nonnegative(result.value(from)))
+      }
+    }
+  }
 
   if terms.size == 1 { return terms.remove(0) }
   second_half = terms.split_off(terms.size / 2)

@@ -281,8 +281,21 @@ pub proof fn times_one(a: Ratio, b: Ratio) {
   zero_and_one(b)
 }
 
+pub proof fn sign_of_sum(a: Ratio, b: Ratio) {
+  about a.plus(b)
+  claim if a.sign() >= 0 and b.sign() >= 0 { a.plus(b).sign() >= 0 }
+  claim if a.sign() <= 0 and b.sign() <= 0 { a.plus(b).sign() <= 0 }
+
+  sign_of_fraction(a.top * b.bottom + b.top * a.bottom, a.bottom * b.bottom)
+}
+
 pub proof fn sign_of_product(a: Ratio, b: Ratio) {
-  claim a.times(b).sign() == a.sign() * b.sign()
+  about a.times(b)
+  claim a.times(b).sign() == match a.sign() {
+    0 => 0
+    1 => b.sign()
+    else => -b.sign()
+  }
 
   sign_of_fraction(a.top * b.top, a.bottom * b.bottom)
 }

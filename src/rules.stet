@@ -1,6 +1,7 @@
 // The rules in NOTES.md, for a condition as the dispatcher wrote it. `report.run` is proved to keep
 // them in every outcome. None of this is built.
 import ./meaning { holds }
+import ./settled { is_settled }
 import ./snapshot { Snapshot }
 import ./syntax { Condition }
 import ./verdict { Verdict }
@@ -17,6 +18,8 @@ pub spec fn are_kept(
     :fired => always_holds  // Rule 1.
     :quiet => never_holds   // Rule 2.
     :uncertain(doubt) => (doubt.gave_up or not (always_holds or never_holds))
+      and not is_settled(true, condition, here, snapshot)  // Rule 4.
+      and not is_settled(false, condition, here, snapshot)
       and are_offline(doubt.stations, snapshot)  // Rule 5.
       and are_all_that_matter(doubt.stations, condition, here, snapshot)
   }

@@ -136,3 +136,12 @@ pub spec fn Snapshot.allows(self, counts: [Int]) -> Bool {
     }
   }
 }
+
+// Whether each offline station is empty in one of these, and full in the other.
+pub spec fn Snapshot.are_opposite(self, from: [Int], to: [Int]) -> Bool {
+  @allows(from) and @allows(to) and every i, station in @stations {
+    if station.bikes is none {
+      min(from[i], to[i]) == 0 and max(from[i], to[i]) == station.capacity
+    }
+  }
+}

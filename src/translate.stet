@@ -1,9 +1,10 @@
 // Turns a condition into a formula at one station, by filling in all that the snapshot knows.
 import ./algebra
-import ./formula { Comparison, Formula }
+import ./formula { Comparison, Formula, Span, are_opposite }
 import ./linear { Linear }
 import ./meaning
 import ./ratio { Ratio }
+import ./settled
 import ./snapshot { Snapshot }
 import ./syntax { Condition, Number, Reading }
 
@@ -16,6 +17,7 @@ type Translator { snapshot: read Snapshot, gaps: Set<Gap> = Set() }
 
 pub fn translate(condition: Condition, station: Size, snapshot: Snapshot) -> Translation {
   claim says(result.formula, condition, station, snapshot)
+  claim stays_settled(result.formula, condition, station, snapshot)
 
   var translator = Translator { snapshot }
   formula = translator.condition(condition, station)
@@ -31,6 +33,22 @@ pub spec fn says(formula: Formula, condition: Condition, here: Size, snapshot: S
   }
 }
 
+// Whether the known counts settle the formula, wherever they settle the condition.
+pub spec fn stays_settled(
+  formula: Formula,
+  condition: Condition,
+  here: Size,
+  snapshot: Snapshot,
+) -> Bool {
+  every spans: List<Span> {
+    every answer: Bool {
+      if snapshot.has_spans(spans) and settled.is_settled(answer, condition, here, snapshot) {
+        formula.is_settled(answer, spans)
+      }
+    }
+  }
+}
+
 spec fn is_worth(translated: Linear, number: Number, here: Size, snapshot: Snapshot) -> Bool {
   every counts: List<Int> {
     if snapshot.allows(counts) {
@@ -39,16 +57,76 @@ spec fn is_worth(translated: Linear, number: Number, here: Size, snapshot: Snaps
   }
 }
 
+spec fn rises_with(translated: Linear, number: Number, here: Size, snapshot: Snapshot) -> Bool {
+  every from: List<Int> {
+    every to: List<Int> {
+      if snapshot.allows(from)
+          and snapshot.allows(to)
+          and settled.rises(number, here, snapshot, from, to) {
+        translated.rises(from, to)
+      }
+    }
+  }
+}
+
 fn Translator.condition(edit self, condition: Condition, here: Size) -> Formula {
   claim identical(@snapshot, old @snapshot)
   claim says(result, condition, here, @snapshot)
+  claim stays_settled(result, condition, here, @snapshot)
 
   match condition {
-    :compared(left, comparison, right) =>
-      compared(@number(left, here), comparison, @number(right, here))
+    :compared(left, comparison, right) => @comparison(left, comparison, right, here)
     :negated(inner) => :negated(@condition(inner, here))
     :all_of(parts) => @joined(parts, here, needs_all: true)
     :any_of(parts) => @joined(parts, here, needs_all: false)
+  }
+}
+
+fn Translator.comparison(
+  edit self,
+  left: Number,
+  comparison: Comparison,
+  right: Number,
+  here: Size,
+) -> Formula {
+  claim identical(@snapshot, old @snapshot)
+  claim says(result, :compared(left, comparison, right), here, @snapshot)
+  claim stays_settled(result, :compared(left, comparison, right), here, @snapshot)
+
+  formula = compared(@number(left, here), comparison, @number(right, here))
+  proof keeps_the_extremes(formula, left, comparison, right, here, @snapshot)
+  formula
+}
+
+// The extreme cases that settle a comparison also settle its formula.
+proof fn keeps_the_extremes(
+  formula: Formula,
+  left: Number,
+  comparison: Comparison,
+  right: Number,
+  here: Size,
+  snapshot: Snapshot,
+) {
+  require every from: List<Int> {
+    every to: List<Int> {
+      every answer: Bool {
+        if settled.is_settled_between(from, to, answer, left, comparison, right, here, snapshot) {
+          formula is :compared(kind, term) and kind.is_settled(answer, term, from, to)
+        }
+      }
+    }
+  }
+
+  claim stays_settled(formula, :compared(left, comparison, right), here, snapshot)
+
+  prove every spans: List<Span> {
+    every from: List<Int> {
+      every to: List<Int> {
+        if snapshot.has_spans(spans) and snapshot.are_opposite(from, to) {
+          are_opposite(from, to, spans)
+        }
+      }
+    }
   }
 }
 
@@ -59,6 +137,29 @@ fn compared(take left: Linear, comparison: Comparison, take right: Linear) -> Fo
     if left.value(counts) is some(x) and right.value(counts) is some(y) {
       ratio.sign_of_difference(x, y)
     }
+  }
+
+  claim every from: List<Int> {
+    every to: List<Int> {
+      every answer: Bool {
+        if left.rises(from, to)
+            and right.rises(to, from)
+            and settled.extremes_give(
+              answer,
+              comparison,
+              (left.value(from), right.value(from)),
+              (left.value(to), right.value(to)),
+            ) {
+          result is :compared(kind, term) and kind.is_settled(answer, term, from, to)
+        }
+      }
+    }
+  } by {
+    if left.value(from) is some(x) and right.value(from) is some(y) {
+      ratio.sign_of_difference(x, y)
+    }
+
+    if left.value(to) is some(x) and right.value(to) is some(y) { ratio.sign_of_difference(x, y) }
   }
 
   :compared(comparison, left.minus(right).into_term())
@@ -79,6 +180,17 @@ fn Translator.joined(edit self, parts: [Condition], here: Size, needs_all: Bool)
     }
   }
 
+  claim every spans: List<Span> {
+    if @snapshot.has_spans(spans) {
+      (if every part in parts { settled.is_settled(needs_all, part, here, @snapshot) } {
+        result.is_settled(needs_all, spans)
+      })
+        and (if any part in parts { settled.is_settled(not needs_all, part, here, @snapshot) } {
+          result.is_settled(not needs_all, spans)
+        })
+    }
+  }
+
   if parts is [only] { return @condition(only, here) }
   left = @joined(parts[..parts.size / 2], here, needs_all)
   right = @joined(parts[parts.size / 2..], here, needs_all)
@@ -88,6 +200,7 @@ fn Translator.joined(edit self, parts: [Condition], here: Size, needs_all: Bool)
 fn Translator.number(edit self, number: Number, here: Size) -> Linear {
   claim identical(@snapshot, old @snapshot)
   claim is_worth(result, number, here, @snapshot)
+  claim rises_with(result, number, here, @snapshot)
 
   match number {
     :literal(value) => linear.known(value)
@@ -116,10 +229,14 @@ fn Translator.each_part(edit self, parts: [Number], here: Size) -> List<Linear> 
     }
   }
 
+  claim result.size == parts.size
+    and every i, part in parts { rises_with(result[i], part, here, @snapshot) }
+
   var translated = List<Linear>()
   for at, part in parts {
     invariant identical(@snapshot, old @snapshot) and translated.size == at
     invariant every i in 0..at { is_worth(translated[i], parts[i], here, @snapshot) }
+    invariant every i in 0..at { rises_with(translated[i], parts[i], here, @snapshot) }
 
     translated.push(@number(part, here))
   }
@@ -135,10 +252,14 @@ fn Translator.at_each(edit self, number: Number, stations: [Size]) -> List<Linea
     }
   }
 
+  claim result.size == stations.size
+    and every i, station in stations { rises_with(result[i], number, station, @snapshot) }
+
   var translated = List<Linear>()
   for at, station in stations {
     invariant identical(@snapshot, old @snapshot) and translated.size == at
     invariant every i in 0..at { is_worth(translated[i], number, stations[i], @snapshot) }
+    invariant every i in 0..at { rises_with(translated[i], number, stations[i], @snapshot) }
 
     translated.push(@number(number, station))
   }
@@ -148,6 +269,7 @@ fn Translator.at_each(edit self, number: Number, stations: [Size]) -> List<Linea
 
 fn Translator.reading(self, reading: Reading, index: Size) -> Linear {
   claim is_worth(result, :reading(reading, index), index, @snapshot)
+  claim rises_with(result, :reading(reading, index), index, @snapshot)
 
   station = @snapshot.stations[index]
   bikes = if station.bikes is some(count) { linear.whole(count) } else { linear.unknown(index) }
