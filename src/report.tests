@@ -111,6 +111,49 @@ test "an aggregate against a limit names just the stations that can change the a
   }
 }
 
+// The worlds in which the offline stations fill up one bike at a time. On the way, a sum, a minimum
+// or a maximum of their bikes or docks takes every value that it can.
+fn filling_up(city: [Dock]) -> List<List<Int>> {
+  var world = city.map(dock => dock.bikes else 0)
+  var worlds: List<List<Int>> = [world]
+  for index, dock in city {
+    while dock.bikes is none and world[index] < dock.capacity {
+      world[index] += 1
+      worlds.push(world)
+    }
+  }
+
+  worlds
+}
+
+test "arithmetic on an aggregate of many offline stations is settled with no search" (seed: u64) {
+  var rng = random.new(seed)
+  var city = model.random_places(edit rng, 40)
+  for edit dock in city {
+    if rng.below(10) == 0 { dock.bikes = rng.below(dock.capacity + 1) }
+  }
+
+  field = Amount.field(model.pick(edit rng, ["bikes", "docks"]), none)
+  total =
+    Amount.around(model.pick(edit rng, ["sum", "min", "max"]), field, model.random_radius(edit rng))
+  shifted = Amount.arithmetic(total, model.pick(edit rng, ["+", "-"]), :halves(2 * rng.below(3)))
+  factor = Amount.arithmetic(:halves(rng.below(9)), "-", :halves(4))
+  operator = model.pick(edit rng, ["*", "/"])
+  amount: Amount = if rng.below(3) == 0 {
+    :arithmetic(shifted, operator, factor)
+  } else {
+    :arithmetic(factor, operator, shifted)
+  }
+
+  limit = Amount.arithmetic(:halves(rng.below(9)), "-", :halves(4))
+  question = Question.comparing(amount, model.pick(edit rng, ["<", "<=", ">=", ">"]), limit)
+  stations = snapshot.read(model.city_file(city))
+  verdict = outcomes_of(question.source(:where_needed), stations, effort: 0)[0].verdict
+  answers = filling_up(city).map(world => question.holds(city, world, 0))
+  expect (verdict is :fired) == not answers.has(false)
+  expect (verdict is :quiet) == not answers.has(true)
+}
+
 test "known counts settle a comparison beside any number of offline stations" {
   var city = List.filled(60, Dock { north: 1, east: 0, capacity: 50, bikes: none })
   city.insert(0, Dock { north: 0, east: 0, capacity: 9, bikes: 0 })

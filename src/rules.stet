@@ -1,9 +1,11 @@
 // The rules in NOTES.md, for a condition as the dispatcher wrote it. `report.run` is proved to keep
 // them in every outcome. None of this is built.
+import ./formula { Comparison }
+import ./fraction { Fraction }
 import ./meaning { holds }
 import ./settled { is_settled }
 import ./snapshot { Snapshot }
-import ./syntax { Condition }
+import ./syntax { Aggregate, Condition, Number, Reading }
 import ./verdict { Verdict }
 
 pub spec fn are_kept(
@@ -52,5 +54,51 @@ spec fn are_all_that_matter(
         holds(condition, here, snapshot, a) == holds(condition, here, snapshot, b)
       }
     }
+  }
+}
+
+// Rule 4 for the usual kind of trigger, such as `sum(bikes within 500m) < 10`. This doesn't rest on
+// how `is_settled` is defined: if every possible count gives one answer, the result isn't
+// uncertain.
+pub proof fn a_limit_is_never_blocked(
+  aggregate: Aggregate,
+  reading: Reading,
+  meters: F64,
+  comparison: Comparison,
+  limit: Fraction,
+  here: Size,
+  snapshot: Snapshot,
+  verdict: Verdict,
+) {
+  total = Number.nearby(aggregate, :reading(reading, none), meters)
+  condition = Condition.compared(total, comparison, :literal(limit))
+
+  require comparison is not :equal | :unequal
+  require aggregate is :sum or snapshot.in_reach(here, meters).size > 0
+  require are_kept(verdict, condition, here, snapshot)
+
+  claim if is_always(true, condition, here, snapshot)
+      or is_always(false, condition, here, snapshot) {
+    verdict is not :uncertain(_)
+  }
+
+  empty = snapshot.stations.map(station => Int(station.bikes else 0))
+  full = snapshot.stations.map(station => Int(station.bikes else station.capacity))
+  (from, to) = if reading is :docks { (full, empty) } else { (empty, full) }
+  prove snapshot.are_opposite(from, to)
+  prove settled.rises(total, here, snapshot, from, to)
+  answer = holds(condition, here, snapshot, from)
+  if holds(condition, here, snapshot, to) == answer {
+    prove settled.is_settled_between(
+      from,
+      to,
+      answer,
+      total,
+      comparison,
+      :literal(limit),
+      here,
+      snapshot,
+    )
+    prove is_settled(answer, condition, here, snapshot)
   }
 }
