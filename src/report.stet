@@ -55,6 +55,26 @@ fn run_one(
   }
 }
 
+// Rule 3. It compares two outcomes, so it isn't among those in rules.stet.
+pub proof fn negation_keeps_doubt(
+  trigger: Trigger,
+  station: Size,
+  snapshot: Snapshot,
+  spans: [Span],
+  effort: Size,
+) {
+  opposite = Trigger { ..trigger, condition: :negated(trigger.condition) }
+
+  require snapshot.has_spans(spans)
+
+  claim if run_one(trigger, station, snapshot, spans, effort) returns plain
+      and run_one(opposite, station, snapshot, spans, effort) returns negated {
+    if plain.verdict is :uncertain(_) { negated.verdict == plain.verdict }
+  }
+
+  translate.keeps_negation(trigger.condition, station, snapshot)
+}
+
 spec data Question { trigger: Trigger, station: Int }
 
 // Each trigger at its own station, or else at all of them.

@@ -24,6 +24,13 @@ pub fn translate(condition: Condition, station: Size, snapshot: Snapshot) -> Tra
   Translation { formula, gaps: translator.gaps.keys() }
 }
 
+pub proof fn keeps_negation(condition: Condition, station: Size, snapshot: Snapshot) {
+  claim if translate(condition, station, snapshot) returns plain
+      and translate(:negated(condition), station, snapshot) returns negated {
+    negated.formula == :negated(plain.formula)
+  }
+}
+
 // Whether the formula agrees with the condition, whatever the offline stations hold.
 pub spec fn says(formula: Formula, condition: Condition, here: Size, snapshot: Snapshot) -> Bool {
   every counts: List<Int> {
@@ -73,6 +80,9 @@ fn Translator.condition(edit self, condition: Condition, here: Size) -> Formula 
   claim identical(@snapshot, old @snapshot)
   claim says(result, condition, here, @snapshot)
   claim stays_settled(result, condition, here, @snapshot)
+  claim if condition is :negated(inner) and formula_from(old self, inner, here) returns plain {
+    result == :negated(plain)
+  }
 
   match condition {
     :compared(left, comparison, right) => @comparison(left, comparison, right, here)
@@ -80,6 +90,11 @@ fn Translator.condition(edit self, condition: Condition, here: Size) -> Formula 
     :all_of(parts) => @joined(parts, here, needs_all: true)
     :any_of(parts) => @joined(parts, here, needs_all: false)
   }
+}
+
+// For the claim above, which can't call a method that edits its translator.
+fn formula_from(take translator: Translator, condition: Condition, here: Size) -> Formula {
+  translator.condition(condition, here)
 }
 
 fn Translator.comparison(

@@ -48,8 +48,9 @@ pub fn decide(formula: Formula, spans: [Span], effort: Size = default_effort) ->
 }
 
 pub proof fn negation_keeps_doubt(formula: Formula, spans: [Span], effort: Size) {
-  claim if decide(formula, spans, effort) is :uncertain(doubt) {
-    decide(:negated(formula), spans, effort) == :uncertain(doubt)
+  claim if decide(formula, spans, effort) returns :uncertain(doubt)
+      and decide(:negated(formula), spans, effort) returns negated {
+    negated == :uncertain(doubt)
   }
 }
 
