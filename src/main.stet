@@ -19,6 +19,29 @@ Options is cli.Cli { triggers as "TRIGGERS", snapshot as "SNAPSHOT" }
 type Failure = mistake(Text) | read_failed(Text) | write_failed(Text)
 
 fn run(options: Options) {
+  // A mistake in either file means that no trigger gets a result.
+  claim before io.with_stdout(_) {
+    snapshot.read(_) returned _ and parser.parse(_, _) returned _
+  }
+
+  claim if fails Failure.mistake(_) { io.printed() == "" }
+
+  // Otherwise, what's printed is the table of the outcomes that `report.run` gave.
+  claim if succeeds {
+    any snapshot.read(_) returned city {
+      any parser.parse(_, _) returned parsed {
+        any report.run(ran, ran_on, _) returned outcomes {
+          any report.table(listed, _) returned text {
+            identical(ran, parsed)
+              and identical(ran_on, city)
+              and identical(listed, outcomes)
+              and io.printed() == text
+          }
+        }
+      }
+    }
+  }
+
   source = read(options.triggers)
   rows = read(options.snapshot)
   stations = snapshot.read(rows) catch e {

@@ -1,5 +1,7 @@
 // These tests run the real main on a simulated machine.
+import random
 import server/scenarios { CommandResult, run_command, start_command, write_file }
+import ./model
 
 const example_stations: [u8] = embed "../examples/stations.csv"
 const example_triggers: [u8] = embed "../examples/triggers.txt"
@@ -84,6 +86,56 @@ test "a mistake in a trigger is pointed out, and nothing is run" with scenarios 
     expect run_triggers(good + "\ttrigger é at \"Aquarium\" when 20 = docks\r\n")
       == CommandResult { exit_code: 1, stderr }
   })
+}
+
+const bad_rows: List<Text> = [
+  "x,0,0,9,10", "x,0,0,9,", "x,0,181,9,1", "x,0,0,9", "x,0,0,9,1,1", "x,0,0,9,1\"", "s0,0,0,9,1",
+]
+
+const bad_triggers: List<Text> = [
+  "trigger x at \"nowhere\" when 1 < 2",
+  "trigger t0 at every station when 1 < 2",
+  "trigger x at every station when bikes",
+  "trigger x at every station when 1 < 2 < 3",
+  "trigger x at every station when bikes of \"s0 < 2",
+  "or (1 < 2) + 1 < 2",
+  ")",
+]
+
+// Puts a bad entry somewhere after the first `start`, and returns the file and that entry's line.
+fn with_mistake(edit rng: random.Rng, entries: [Text], start: Size, bad: Str) -> (Text, Int) {
+  at = start + rng.below(entries.size - start + 1)
+  ending = model.pick(edit rng, ["\n", "\r\n", "\n\n"])
+  before = entries[..at].map(entry => entry + ending).join("")
+  after = entries[at..].map(entry => entry + ending).join("")
+  (before + bad + ending + after, before.count("\n") + 1)
+}
+
+test "a mistake anywhere in either file is reported with its line, and no results" (seed: u64)
+    with scenarios {
+  var rng = random.new(seed)
+  city = model.random_city(edit rng)
+  rows = model.city_file(city).lines().map(row => "{row}")
+  triggers = List.filled_by(4, index => {
+    condition = model.random_question(edit rng, city.size, 1).source(:where_needed)
+    "trigger t{index} at every station  # a \"comment\n  when {condition}"
+  })
+
+  (damaged_rows, row_line) = with_mistake(edit rng, rows, 2, model.pick(edit rng, bad_rows))
+  (damaged_triggers, trigger_line) =
+    with_mistake(edit rng, triggers, 1, model.pick(edit rng, bad_triggers))
+  with_example(() => {
+    write_file("stations", rows.join("\n"))
+    expect run_triggers(triggers.join("\n")).stdout.lines().size == 4 * city.size
+    expect_mistake(run_triggers(damaged_triggers), "triggers:{trigger_line}:")
+    write_file("stations", damaged_rows)
+    expect_mistake(run_triggers(damaged_triggers), "stations:{row_line}:")
+  })
+}
+
+fn expect_mistake(result: CommandResult, place: Str) {
+  expect result.exit_code == 1 and result.stdout == ""
+  expect result.stderr.starts_with(place)
 }
 
 test "the other exit codes" with scenarios {
