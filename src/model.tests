@@ -205,6 +205,15 @@ fn calculate(left: Value, sign: Str, right: Value) -> Value? {
   (top / common, bottom / common)
 }
 
+fn neighbors(city: [Dock], here: Int, meters: Int) -> List<Int> {
+  var found = List<Int>()
+  for other, dock in city {
+    if other != here and dock.meters_to(city[here]) <= F64(meters) { found.push(other) }
+  }
+
+  found
+}
+
 fn Amount.value(self, city: [Dock], world: [Int], here: Int) -> Value? {
   match self {
     :halves(count) => (count, 2)
@@ -218,8 +227,7 @@ fn Amount.value(self, city: [Dock], world: [Int], here: Int) -> Value? {
       calculate(try left.value(city, world, here), sign, try right.value(city, world, here))
     :around(name, inner, meters) => {
       var total: Value? = if name == "sum" { (0, 1) } else { none }
-      for other, dock in city {
-        if other == here or dock.meters_to(city[here]) > F64(meters) { continue }
+      for other in neighbors(city, here, meters) {
         value = try inner.value(city, world, other)
         total = if total is some(before) { calculate(before, name, value) } else { value }
       }
@@ -257,4 +265,26 @@ pub fn Question.deciders(self, city: [Dock], here: Int) -> List<Int> {
   }
 
   found.keys().sorted()
+}
+
+// Whether the amount looks at a station's bikes or docks at all.
+fn Amount.reads(self, station: Int, city: [Dock], here: Int) -> Bool {
+  match self {
+    :halves(_) => false
+    :field(name, at) => name != "capacity" and (at else here) == station
+    :opposite(inner) => inner.reads(station, city, here)
+    :arithmetic(left, _, right) =>
+      left.reads(station, city, here) or right.reads(station, city, here)
+    :around(_, inner, meters) =>
+      neighbors(city, here, meters).any(other => inner.reads(station, city, other))
+  }
+}
+
+pub fn Question.reads(self, station: Int, city: [Dock], here: Int) -> Bool {
+  match self {
+    :denying(inner) => inner.reads(station, city, here)
+    :joining(left, _, right) => left.reads(station, city, here) or right.reads(station, city, here)
+    :comparing(left, _, right) =>
+      left.reads(station, city, here) or right.reads(station, city, here)
+  }
 }

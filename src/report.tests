@@ -33,6 +33,7 @@ test "any condition gets the verdict that trying every count gives" (seed: u64) 
       expect (verdict is :fired) == not answers.has(false)
       expect (verdict is :quiet) == not answers.has(true)
       expect named(verdict).all(station => city[station].bikes is none)
+      expect named(verdict).all(station => question.reads(station, city, here))
       expect question.deciders(city, here).all(station => named(verdict).has(station))
     }
   }
