@@ -69,21 +69,43 @@ a part that's already settled, and those too small to affect the comparison of a
 maximum. In a more tangled condition, it may also name an offline station that makes no difference.
 
 ## What's proved, and what's tested
-The program turns each trigger into a formula over the offline stations' counts. For every such
-formula, it's proved that:
+The proofs begin once both files have been read. src/meaning.stet defines what a condition means, and
+src/rules.stet states the rules in those terms. For every condition and snapshot, it's proved that:
 
-- It fires only if it's true for every count from zero to each offline station's capacity, and is
-  quiet only if it's false for all of them.
-- If it's uncertain, then so is its negation, with the same stations named.
+- Each trigger gets one result at each of its stations, in order.
+- It fires only if the condition is true for every count from zero to each offline station's
+  capacity, and is quiet only if it's false for all of them.
 - If it's uncertain, then some counts do make it true and others false, unless the result says that
   there were too many combinations.
-- Only stations whose count is unknown are named.
+- If it's uncertain at a station, then so is its negation, with the same stations named.
+- An uncertain result names only offline stations, and leaves out none that matters: once they're
+  counted, no other station can change the answer.
+- A comparison by `<`, `<=`, `>=` or `>` that has the same answer for every count is never
+  uncertain, however many stations are offline, provided that each of them pushes it only one way.
+  That covers sums, differences, minimums and maximums, and products and quotients of numbers that
+  can't be negative, as long as each number is sure to have a value. `==` and `!=` are covered where
+  one side always stays below the other, or always equals it. So is an `and`, an `or` or a `not` that
+  such comparisons settle. src/settled.stet has the exact terms.
+- If the reading of either file reports a mistake, no result is printed. Otherwise a run that
+  succeeds prints the table of those results, and nothing else.
 
-That an uncertain result names at least one station is checked on every call.
+The proofs don't show that a run finishes, or that it can't panic. That an uncertain result names at
+least one station is checked on every call.
 
-The rest is only tested: reading the files, distances, turning a trigger into its formula, printing,
-that no station that matters goes unnamed, and that the search doesn't give up where the known counts
-settle a comparison. Random triggers on small cities are compared with a model that tries every count.
+These are only tested, mostly by comparing random triggers with a model that tries every count:
+
+- Reading the two files, including the order in which operators bind, finding the mistakes and
+  giving their lines.
+- The distance between two places. The proofs take that as given.
+- The wording of the table, including the remarks on numbers with no value.
+- That offline stations don't block a settled comparison with a negative factor, with a divisor that
+  may be zero, or with counts that cancel.
+- That a result doesn't name more stations than it should.
+
+Two kinds of comparison are left to the search even if no count appears twice, so they can run out
+of combinations beside a handful of offline stations. One is certain only because some values can't
+be reached, such as `2 * sum(bikes within 1km) == 41`. The other has a divisor that may be zero and
+itself divides by an unknown count.
 
 With 2,000 stations, a tenth of them offline, a trigger at every station takes under a second for a
 radius of 1 km, and about 7 seconds if the radius covers the city. Each search that runs out adds
