@@ -25,11 +25,6 @@ pub spec fn fold(operator: Operator, values: [Ratio?]) -> Ratio? {
 
 pub proof fn commutes(operator: Operator, a: Ratio?, b: Ratio?) {
   claim operator.apply(a, b) == operator.apply(b, a)
-
-  if a is some(x) and b is some(y) {
-    ratio.plus_commutes(x, y)
-    ratio.times_commutes(x, y)
-  }
 }
 
 pub proof fn associates(operator: Operator, a: Ratio?, b: Ratio?, c: Ratio?) {
@@ -46,7 +41,6 @@ pub proof fn swaps(operator: Operator, a: Ratio?, b: Ratio?, c: Ratio?) {
 
   associates(operator, a, b, c)
   commutes(operator, b, c)
-  associates(operator, a, c, b)
 }
 
 pub proof fn regroups(a: Ratio?, b: Ratio?, c: Ratio?, d: Ratio?) {
@@ -74,9 +68,6 @@ pub proof fn fold_one_more(operator: Operator, values: [Ratio?], next: Ratio?) {
   claim if values.size > 0 or operator is :plus | :times {
     fold(operator, values + [next]) == operator.apply(fold(operator, values), next)
   }
-
-  zero_and_one(next)
-  prove (values + [next])[..values.size] == values
 }
 
 pub proof fn fold_in_two(operator: Operator, front: [Ratio?], back: [Ratio?]) {
@@ -84,16 +75,10 @@ pub proof fn fold_in_two(operator: Operator, front: [Ratio?], back: [Ratio?]) {
   decreases back.size
   claim fold(operator, front + back) == operator.apply(fold(operator, front), fold(operator, back))
 
-  if back.size == 0 {
-    zero_and_one(fold(operator, front))
-  } else {
+  if back.size > 1 {
     (rest, last) = (back[..back.size - 1], back[back.size - 1])
-    prove front + back == (front + rest) + [last]
-    fold_one_more(operator, front + rest, last)
-    if rest.size > 0 {
-      fold_in_two(operator, front, rest)
-      associates(operator, fold(operator, front), fold(operator, rest), last)
-    }
+    fold_in_two(operator, front, rest)
+    associates(operator, fold(operator, front), fold(operator, rest), last)
   }
 }
 
@@ -103,9 +88,7 @@ pub proof fn sum_without(values: [Ratio?], at: Int) {
   claim fold(:plus, values) == add(fold(:plus, values.without(at)), values[at])
 
   (front, back) = (values[..at], values[at + 1..])
-  prove values == (front + [values[at]]) + back and values.without(at) == front + back
   fold_in_two(:plus, front + [values[at]], back)
-  fold_one_more(:plus, front, values[at])
   fold_in_two(:plus, front, back)
   swaps(:plus, fold(:plus, front), values[at], fold(:plus, back))
 }
@@ -116,7 +99,6 @@ pub proof fn sum_scales(values: [Ratio?], factor: Ratio, scaled: [Ratio?]) {
   decreases values.size
   claim fold(:plus, scaled) == multiply(fold(:plus, values), factor)
 
-  ratio.zero_and_one(factor)
   if values.size > 1 {
     last = values.size - 1
     sum_scales(values[..last], factor, scaled[..last])

@@ -169,10 +169,7 @@ fn Term.scale(self) -> Fraction? {
 
   match self {
     :no_value | :reciprocal(_) => none
-    :bikes(_) => {
-      prove every x: Ratio { x.times(ratio.whole(1)) == x } by { ratio.zero_and_one(x) }
-      Fraction.whole(1)
-    }
+    :bikes(_) => Fraction.whole(1)
     :constant(number) => scale_of(number)
     :combined(operator, left, right) => operator.scale(try left.scale(), try right.scale())
   }
@@ -181,14 +178,10 @@ fn Term.scale(self) -> Fraction? {
 fn scale_of(number: Fraction) -> Fraction {
   claim result.exact().sign() > 0 and range.is_whole_at(number.exact(), result)
 
-  proof ratio.zero_and_one(number.exact())
   proof ratio.reciprocal_cancels(number.exact())
   inverse = number.reciprocal() else return Fraction.whole(1)
   if inverse.sign() > 0 { return inverse }
-  proof ratio.sign_of_product(ratio.whole(-1), inverse.exact())
-  proof ratio.times_commutes(ratio.whole(-1), inverse.exact())
   proof ratio.times_associates(number.exact(), inverse.exact(), ratio.whole(-1))
-  proof ratio.zero_and_one(ratio.whole(-1))
   inverse.negative()
 }
 

@@ -97,7 +97,6 @@ pub fn Fraction.reciprocal(self) -> Fraction? {
   claim (result is none) == (@exact().reciprocal() is none)
   claim if result is some(inverse) { @exact().reciprocal() == inverse.exact() }
 
-  proof ratio.sign_of_fraction(@top(), @bottom())
   proof ratio.reciprocal_of_fraction(@top(), @bottom())
   match @sign() {
     0 => none
@@ -140,7 +139,6 @@ pub fn Fraction.common_multiple(self, other: Fraction) -> Fraction {
   spec (top, bottom) = (quotient.top(), quotient.bottom())
   count = Fraction { numerator: quotient.denominator, denominator: Integer.from_int(1) }
   proof ratio.is_its_own_fraction(ratio.whole(count.top()))
-  proof ratio.sign_of_product(@exact(), count.exact())
   prove every x: Ratio {
     if x.times(@exact()).is_whole() or x.times(other.exact()).is_whole() {
       x.times(@exact().times(count.exact())).is_whole()

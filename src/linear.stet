@@ -144,17 +144,10 @@ fn add_weights(edit weights: Map<Size, Fraction>, more: [Weight]) {
   }
 
   for at, weight in more {
+    // The weights so far have been added.
     invariant every counts: List<Int> {
       weighted(weights.entry_list(), counts)
         == add(weighted((old weights).entry_list(), counts), weighted(more[..at], counts))
-    }
-
-    invariant every from: List<Int> {
-      every to: List<Int> {
-        if weights_rise((old weights).entry_list(), from, to) and weights_rise(more, from, to) {
-          weights_rise(weights.entry_list(), from, to)
-        }
-      }
     }
 
     add_weight(edit weights, weight.key, weight.value)
@@ -297,12 +290,6 @@ pub fn sum(take parts: List<Linear>) -> Linear {
   for at, part in take parts {
     invariant every counts: List<Int> {
       total.value(counts) == fold(:plus, values((old parts)[..at], counts))
-    }
-
-    invariant every from: List<Int> {
-      every to: List<Int> {
-        if all_rise(:plus, old parts, from, to) { total.rises(from, to) }
-      }
     }
 
     total.add(part)
@@ -484,8 +471,6 @@ fn multiple(factor: Fraction, take term: Term) -> Term {
 
   prove every counts: List<Int> {
     multiply(term.value(counts), factor.exact()) == multiply(factor.exact(), term.value(counts))
-  } by {
-    algebra.commutes(:times, term.value(counts), factor.exact())
   }
 
   if factor == Fraction.whole(1) { term } else { :combined(:times, :constant(factor), term) }
@@ -519,7 +504,6 @@ fn combine_all(operator: Operator, take terms: List<Term>) -> Term {
 
   if terms.size == 1 { return terms.remove(0) }
   second_half = terms.split_off(terms.size / 2)
-  prove old terms == terms + second_half
   prove every counts: List<Int> {
     combined(operator, old terms, counts)
       == operator.apply(combined(operator, terms, counts), combined(operator, second_half, counts))

@@ -144,10 +144,7 @@ proof fn ends_keep_order(a: Ratio, b: Ratio, c: Ratio, d: Ratio) {
     ratio.times_follows_sign(a, c, d)
     ratio.times_follows_sign(c, a, b)
     ratio.times_follows_sign(d, a, b)
-    ratio.times_commutes(a, c)
     ratio.times_commutes(a, d)
-    ratio.times_commutes(b, c)
-    ratio.times_commutes(b, d)
   }
 }
 
@@ -160,6 +157,8 @@ pub fn Range.reciprocal(self) -> Range {
         and low.exact().sign() == high.exact().sign()
         and value.sign() != 0 {
       ratio.reciprocal_reverses_order(low.exact(), value)
+
+      // The same holds at the upper end.
       ratio.reciprocal_reverses_order(value, high.exact())
     }
   }
@@ -168,8 +167,6 @@ pub fn Range.reciprocal(self) -> Range {
       and low.exact().at_most(high.exact())
       and keeps_sign(low.exact(), high.exact()) {
     result.runs(high.exact().reciprocal(), low.exact().reciprocal())
-  } by {
-    if self is :between(low, high) { ratio.reciprocal_reverses_order(low.exact(), high.exact()) }
   }
 
   (low, high) = @ends() else return self
@@ -190,6 +187,8 @@ pub fn Range.reciprocal_in_steps(self, scale: Fraction) -> Range {
       ratio.reciprocal_is_limited(value, scale.exact())
       if self is :between(low, high) {
         if value.sign() > 0 { ratio.reciprocal_reverses_order(value, high.exact()) }
+
+        // The same holds below zero.
         if value.sign() < 0 { ratio.reciprocal_reverses_order(low.exact(), value) }
       }
     }
@@ -208,7 +207,7 @@ pub spec fn is_whole_at(value: Ratio?, scale: Fraction) -> Bool {
 // A scale at which the result is whole, given one for each operand.
 pub fn Operator.scale(self, left: Fraction, right: Fraction) -> Fraction {
   proved require left.exact().sign() > 0 and right.exact().sign() > 0
-  claim result.exact().sign() > 0 by { ratio.sign_of_product(left.exact(), right.exact()) }
+  claim result.exact().sign() > 0
   claim every x: Ratio? {
     every y: Ratio? {
       if is_whole_at(x, left) and is_whole_at(y, right) { is_whole_at(@apply(x, y), result) }
@@ -285,9 +284,7 @@ fn sum_bounds(a: Fraction, b: Fraction, c: Fraction, d: Fraction) -> (Fraction, 
     b.exact(),
     c.exact(),
     d.exact(),
-  ) by {
-    ends_keep_order(a.exact(), b.exact(), c.exact(), d.exact())
-  }
+  )
 
   (a.plus(c), b.plus(d))
 }
@@ -307,6 +304,20 @@ fn scaled_bounds(factor: Fraction, low: Fraction, high: Fraction) -> (Fraction, 
   }
 }
 
+proof fn product_is_between(low: Ratio, x: Ratio, high: Ratio, y: Ratio) {
+  require low.at_most(x), x.at_most(high)
+  claim low.times(y).lesser(high.times(y)).at_most(x.times(y))
+  claim x.times(y).at_most(low.times(y).greater(high.times(y)))
+
+  ratio.times_follows_sign(y, low, x)
+  ratio.times_follows_sign(y, x, high)
+
+  // Those have y first.
+  ratio.times_commutes(y, low)
+  ratio.times_commutes(y, x)
+  ratio.times_commutes(y, high)
+}
+
 // A product is at its least and its greatest where both factors are at an end of their ranges.
 fn product_bounds(a: Fraction, b: Fraction, c: Fraction, d: Fraction) -> (Fraction, Fraction) {
   claim every x: Ratio {
@@ -314,9 +325,7 @@ fn product_bounds(a: Fraction, b: Fraction, c: Fraction, d: Fraction) -> (Fracti
       if lies(x, a, b) and lies(y, c, d) { lies(x.times(y), result.0, result.1) }
     }
   } by {
-    ratio.times_follows_sign(y, a.exact(), x)
-    ratio.times_follows_sign(y, x, b.exact())
-    ratio.times_commutes(y, x)
+    product_is_between(a.exact(), x, b.exact(), y)
   }
 
   claim are_reached(

@@ -25,7 +25,6 @@ proof fn lowest_terms_are_unique(a: Int, b: Int, c: Int, d: Int) {
   claim lowest_terms(a, b) == lowest_terms(c, d)
 
   whole_part = a.floor_div(b)
-  prove (a - whole_part * b) * d == (c - whole_part * d) * b
   prove 0 <= c - whole_part * d < d
   prove c.floor_div(d) == whole_part
   if a != whole_part * b {
@@ -99,10 +98,6 @@ pub proof fn sign_of_fraction(a: Int, b: Int) {
 pub proof fn order_of_fractions(a: Int, b: Int, c: Int, d: Int) {
   require b > 0, d > 0
   claim of(a, b).at_most(of(c, d)) == (a * d <= c * b)
-
-  x = of(a, b)
-  y = of(c, d)
-  prove (y.top * x.bottom - x.top * y.bottom) * (b * d) == (c * b - a * d) * (x.bottom * y.bottom)
 }
 
 pub proof fn sum_of_fractions(a: Int, b: Int, c: Int, d: Int) {
@@ -129,7 +124,6 @@ pub proof fn reciprocal_of_fraction(a: Int, b: Int) {
   claim if a < 0 { of(a, b).reciprocal() == of(-b, -a) }
 
   x = of(a, b)
-  sign_of_fraction(a, b)
   if a > 0 { equal_fractions(x.bottom, x.top, b, a) }
   if a < 0 { equal_fractions(-x.bottom, -x.top, -b, -a) }
 }
@@ -182,7 +176,6 @@ pub proof fn times_follows_sign(factor: Ratio, a: Ratio, b: Ratio) {
   claim if factor.sign() <= 0 { factor.times(b).at_most(factor.times(a)) }
 
   (top, bottom) = (factor.top, factor.bottom)
-  order_of_fractions(top * a.top, bottom * a.bottom, top * b.top, bottom * b.bottom)
   order_of_fractions(top * b.top, bottom * b.bottom, top * a.top, bottom * a.bottom)
   if top >= 0 {
     mul_monotonic(a.top * b.bottom, b.top * a.bottom, top * bottom)
@@ -204,8 +197,6 @@ pub proof fn reciprocal_reverses_order(a: Ratio, b: Ratio) {
 
 // The laws of arithmetic.
 
-pub proof fn plus_commutes(a: Ratio, b: Ratio) { claim a.plus(b) == b.plus(a) }
-
 pub proof fn plus_associates(a: Ratio, b: Ratio, c: Ratio) {
   claim a.plus(b).plus(c) == a.plus(b.plus(c))
 
@@ -221,7 +212,6 @@ pub proof fn times_associates(a: Ratio, b: Ratio, c: Ratio) {
   claim a.times(b).times(c) == a.times(b.times(c))
 
   is_its_own_fraction(a)
-  is_its_own_fraction(c)
   product_of_fractions(a.top * b.top, a.bottom * b.bottom, c.top, c.bottom)
   product_of_fractions(a.top, a.bottom, b.top * c.top, b.bottom * c.bottom)
 }
@@ -229,11 +219,8 @@ pub proof fn times_associates(a: Ratio, b: Ratio, c: Ratio) {
 pub proof fn factors_regroup(a: Ratio, b: Ratio, c: Ratio, d: Ratio) {
   claim a.times(b).times(c.times(d)) == a.times(c).times(b.times(d))
 
-  times_associates(a, b, c.times(d))
   times_associates(b, c, d)
-  times_commutes(b, c)
   times_associates(c, b, d)
-  times_associates(a, c, b.times(d))
 }
 
 pub proof fn times_distributes(a: Ratio, b: Ratio, factor: Ratio) {
@@ -257,10 +244,6 @@ pub proof fn zero_and_one(x: Ratio) {
   claim x.times(whole(1)) == x and whole(1).times(x) == x
   claim x.times(whole(0)) == whole(0) and whole(0).times(x) == whole(0)
   claim if x.sign() == 0 { x == whole(0) }
-
-  is_its_own_fraction(x)
-  is_its_own_fraction(whole(0))
-  equal_fractions(0, x.bottom, 0, 1)
 }
 
 pub proof fn plus_zero(a: Ratio, b: Ratio) {
@@ -278,15 +261,12 @@ pub proof fn times_one(a: Ratio, b: Ratio) {
   claim if b == whole(1) { a.times(b) == a }
 
   zero_and_one(a)
-  zero_and_one(b)
 }
 
 pub proof fn sign_of_sum(a: Ratio, b: Ratio) {
   about a.plus(b)
   claim if a.sign() >= 0 and b.sign() >= 0 { a.plus(b).sign() >= 0 }
   claim if a.sign() <= 0 and b.sign() <= 0 { a.plus(b).sign() <= 0 }
-
-  sign_of_fraction(a.top * b.bottom + b.top * a.bottom, a.bottom * b.bottom)
 }
 
 pub proof fn sign_of_product(a: Ratio, b: Ratio) {
@@ -296,8 +276,6 @@ pub proof fn sign_of_product(a: Ratio, b: Ratio) {
     1 => b.sign()
     else => -b.sign()
   }
-
-  sign_of_fraction(a.top * b.top, a.bottom * b.bottom)
 }
 
 pub proof fn sign_of_difference(a: Ratio, b: Ratio) {
@@ -312,19 +290,12 @@ pub proof fn sign_of_difference(a: Ratio, b: Ratio) {
 pub proof fn reciprocal_cancels(x: Ratio) {
   claim if x.reciprocal() is some(y) { x.times(y) == whole(1) and y.sign() == x.sign() }
 
-  is_its_own_fraction(whole(1))
-  if x.reciprocal() is some(y) {
-    sign_of_fraction(x.bottom * x.sign(), x.top.abs())
-    equal_fractions(x.top * y.top, x.bottom * y.bottom, 1, 1)
-  }
+  if x.reciprocal() is some(y) { equal_fractions(x.top * y.top, x.bottom * y.bottom, 1, 1) }
 }
 
 pub proof fn whole_arithmetic(a: Ratio, b: Ratio) {
   require a.is_whole(), b.is_whole()
   claim a.plus(b) == whole(a.top + b.top) and a.times(b) == whole(a.top * b.top)
-
-  is_its_own_fraction(whole(a.top + b.top))
-  is_its_own_fraction(whole(a.top * b.top))
 }
 
 // A whole number that isn't zero is at least 1 from it, and that limits a reciprocal.
@@ -332,10 +303,7 @@ pub proof fn reciprocal_is_limited(x: Ratio, scale: Ratio) {
   require scale.sign() > 0, x.times(scale).is_whole()
   claim if x.reciprocal() is some(y) { whole(-1).times(scale).at_most(y) and y.at_most(scale) }
 
-  is_its_own_fraction(scale)
-  sign_of_product(x, scale)
   steps = x.times(scale).top
-  prove steps * (x.bottom * scale.bottom) == x.top * scale.top
   if x.top != 0 {
     (top, bottom) = (x.bottom * x.sign(), x.top.abs())
     mul_monotonic(1, steps.abs(), x.bottom * scale.bottom)
@@ -352,19 +320,14 @@ pub proof fn common_multiple(x: Ratio, a: Ratio, b: Ratio, top: Int, bottom: Int
   claim x.times(a.times(whole(bottom))).is_whole()
 
   if x.times(a).is_whole() {
-    times_associates(x, a, whole(bottom))
     whole_arithmetic(x.times(a), whole(bottom))
   } else if b.reciprocal() is some(inverse) {
     prove b.times(of(top, bottom)) == a by {
-      times_commutes(a, inverse)
       times_associates(b, inverse, a)
       reciprocal_cancels(b)
-      zero_and_one(a)
     }
 
     prove of(top, bottom).times(whole(bottom)) == whole(top) by {
-      is_its_own_fraction(whole(top))
-      is_its_own_fraction(whole(bottom))
       product_of_fractions(top, bottom, bottom, 1)
       equal_fractions(top * bottom, bottom, top, 1)
     }

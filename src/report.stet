@@ -29,8 +29,6 @@ pub fn run(
 
       outcomes.push(run_one(trigger, station, snapshot, spans, effort))
     }
-
-    prove identical(triggers[..at + 1][..at], triggers[..at])
   }
 
   outcomes

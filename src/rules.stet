@@ -85,8 +85,6 @@ pub proof fn a_limit_is_never_blocked(
   empty = snapshot.stations.map(station => Int(station.bikes else 0))
   full = snapshot.stations.map(station => Int(station.bikes else station.capacity))
   (from, to) = if reading is :docks { (full, empty) } else { (empty, full) }
-  prove snapshot.are_opposite(from, to)
-  prove settled.rises(total, here, snapshot, from, to)
   answer = holds(condition, here, snapshot, from)
   if holds(condition, here, snapshot, to) == answer {
     prove settled.is_settled_between(
@@ -99,6 +97,5 @@ pub proof fn a_limit_is_never_blocked(
       here,
       snapshot,
     )
-    prove is_settled(answer, condition, here, snapshot)
   }
 }

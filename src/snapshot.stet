@@ -82,8 +82,6 @@ pub fn Snapshot.neighbors(self, center: Size, meters: F64) -> List<Size> {
   here = @stations[center].place
   var found = List<Size>()
   for index, station in @stations {
-    invariant found == @in_reach_before(index, center, meters)
-
     if index != center and here.is_within(meters, station.place) { found.push(index) }
   }
 

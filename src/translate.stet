@@ -133,16 +133,6 @@ proof fn keeps_the_extremes(
   }
 
   claim stays_settled(formula, :compared(left, comparison, right), here, snapshot)
-
-  prove every spans: List<Span> {
-    every from: List<Int> {
-      every to: List<Int> {
-        if snapshot.has_spans(spans) and snapshot.are_opposite(from, to) {
-          are_opposite(from, to, spans)
-        }
-      }
-    }
-  }
 }
 
 fn compared(take left: Linear, comparison: Comparison, take right: Linear) -> Formula {
@@ -169,12 +159,6 @@ fn compared(take left: Linear, comparison: Comparison, take right: Linear) -> Fo
         }
       }
     }
-  } by {
-    if left.value(from) is some(x) and right.value(from) is some(y) {
-      ratio.sign_of_difference(x, y)
-    }
-
-    if left.value(to) is some(x) and right.value(to) is some(y) { ratio.sign_of_difference(x, y) }
   }
 
   :compared(comparison, left.minus(right).into_term())
@@ -294,7 +278,6 @@ fn Translator.reading(self, reading: Reading, index: Size) -> Linear {
         == ratio.whole(station.capacity - counts[index])
     }
   } by {
-    ratio.whole_arithmetic(ratio.whole(counts[index]), ratio.whole(-1))
     ratio.whole_arithmetic(ratio.whole(station.capacity), ratio.whole(-counts[index]))
   }
 

@@ -4,18 +4,12 @@ part of blame
 proof fn gives_one_answer(context: Context, x: Ratio?, y: Ratio?) {
   require context.rest.holds(ratio.whole(0)), context.confuses(x, y)
   claim context.comparison.is_true(x) == context.comparison.is_true(y)
-
-  algebra.zero_and_one(x)
-  algebra.zero_and_one(y)
 }
 
 // If the rest can be anything, it can be the opposite of either value.
 proof fn tells_all_apart(context: Context, x: Ratio?, y: Ratio?) {
   require context.rest is :anything, context.confuses(x, y)
   claim x == y
-
-  prove side(context.comparison, add(x, ratio.whole(0)))
-    == side(context.comparison, add(y, ratio.whole(0)))
 
   if x is some(a) and y is some(b) {
     prove side(context.comparison, algebra.subtract(a, a))
@@ -40,9 +34,6 @@ proof fn one_at_a_time(
   require context.confuses(operator.apply(x, y), operator.apply(new_x, y))
   require context.confuses(operator.apply(y, new_x), operator.apply(new_y, new_x))
   claim context.confuses(operator.apply(x, y), operator.apply(new_x, new_y))
-
-  algebra.commutes(operator, new_x, y)
-  algebra.commutes(operator, new_x, new_y)
 }
 
 // The side of a minimum is the lesser of its operands' sides, and likewise for a maximum.
@@ -56,8 +47,8 @@ proof fn through_extreme(context: Context, operator: Operator, x: Ratio?, y: Rat
         == side(context.comparison, add(operator.apply(y, z), rest))
     }
   } by {
-    prove side(context.comparison, add(x, rest)) == side(context.comparison, add(y, rest))
     if x is some(a) and y is some(b) and z is some(c) and rest is some(r) {
+      // Either operand may be the lesser, both before the change and after it.
       sides_keep_order(context.comparison, a, c, r)
       sides_keep_order(context.comparison, c, a, r)
       sides_keep_order(context.comparison, b, c, r)
@@ -112,12 +103,8 @@ proof fn through_product(outer: Context, inner: Context, x: Ratio?, y: Ratio?, f
         == side(outer.comparison, add(algebra.multiply(y, factor), rest))
     }
   } by {
-    divided = algebra.multiply(rest, factor.reciprocal())
-    prove side(inner.comparison, add(x, divided)) == side(inner.comparison, add(y, divided))
     divides_through(x, factor, rest)
     divides_through(y, factor, rest)
-    if add(x, divided) is some(total) { ratio.sign_of_product(total, factor) }
-    if add(y, divided) is some(total) { ratio.sign_of_product(total, factor) }
   }
 }
 
@@ -129,6 +116,4 @@ proof fn divides_through(x: Ratio?, factor: Ratio, rest: Ratio?) {
   ratio.reciprocal_cancels(factor)
   algebra.distributes(x, algebra.multiply(rest, factor.reciprocal()), factor)
   algebra.associates(:times, rest, factor.reciprocal(), factor)
-  algebra.commutes(:times, factor.reciprocal(), factor)
-  algebra.zero_and_one(rest)
 }

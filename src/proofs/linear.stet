@@ -36,8 +36,6 @@ proof fn next_part(operator: Operator, parts: [Linear], at: Int, counts: [Int]) 
       operator.apply(fold(operator, values(parts[..at], counts)), parts[at].value(counts))
     }
 
-  prove parts[..at + 1] == parts[..at] + [parts[at]]
-
   one_more_part(operator, parts[..at], parts[at], counts)
 }
 
@@ -48,7 +46,6 @@ proof fn next_weight(weights: [Weight], at: Int, counts: [Int]) {
 
   next = share(weights[at].key, weights[at].value, counts)
   prove shares(weights[..at + 1], counts) == shares(weights[..at], counts) + [next]
-  algebra.fold_one_more(:plus, shares(weights[..at], counts), next)
 }
 
 // The next part may join the open ones, or the constant.
@@ -76,7 +73,6 @@ proof fn gathers(
   one_more_part(operator, open, next, counts)
   if constant is some(number) {
     rest = fold(operator, values(open, counts))
-    algebra.commutes(operator, number.exact(), next.value(counts))
     algebra.swaps(operator, rest, number.exact(), next.value(counts))
     algebra.associates(operator, rest, number.exact(), next.value(counts))
   }
@@ -105,15 +101,11 @@ proof fn collects(
 
   at = map_index(weights, station)
   before = shares(weights, counts)
-  prove if total.exact().sign() == 0 { share(station, total, counts) == ratio.whole(0) } by {
-    ratio.zero_and_one(total.exact())
-    ratio.zero_and_one(bikes_at(station, counts))
-  }
+  prove if total.exact().sign() == 0 { share(station, total, counts) == ratio.whole(0) }
 
   if at < 0 {
     prove shares(map_with_entry(weights, station, total), counts)
       == before + [share(station, total, counts)]
-    algebra.fold_one_more(:plus, before, share(station, total, counts))
   } else {
     rest = fold(:plus, before.without(at))
     prove expected == add(rest, share(station, total, counts)) by {
@@ -124,7 +116,6 @@ proof fn collects(
 
     replaces(weights, station, total, counts)
     swap_removes(weights, station, counts)
-    algebra.zero_and_one(rest)
   }
 }
 
@@ -134,9 +125,6 @@ proof fn shares_add_up(station: Size, a: Fraction, b: Fraction, total: Fraction,
 
   bikes = bikes_at(station, counts)
   ratio.times_distributes(a.exact(), b.exact(), bikes)
-  ratio.times_commutes(bikes, a.exact())
-  ratio.times_commutes(bikes, b.exact())
-  ratio.times_commutes(bikes, total.exact())
 }
 
 proof fn replaces(weights: [Weight], station: Size, total: Fraction, counts: [Int]) {
@@ -249,7 +237,6 @@ proof fn lists_its_parts(number: Linear, multiples: [Term], counts: [Int]) {
     (combined(:plus, number.others, counts), weighted(number.weights.entry_list(), counts))
   prove multiples.map(term => term.value(counts)) == shares(number.weights.entry_list(), counts)
   terms_in_two(:plus, number.others, multiples, counts)
-  terms_in_two(:plus, number.others + multiples, [:constant(number.constant)], counts)
   algebra.associates(:plus, in_others, in_weights, number.constant.exact())
   algebra.commutes(:plus, in_weights, number.constant.exact())
   algebra.commutes(:plus, in_others, add(number.constant.exact(), in_weights))
