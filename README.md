@@ -81,11 +81,12 @@ src/rules.stet states the rules in those terms. For every condition and snapshot
 - An uncertain result names only offline stations, and leaves out none that matters: once they're
   counted, no other station can change the answer.
 - A comparison by `<`, `<=`, `>=` or `>` that has the same answer for every count is never
-  uncertain, however many stations are offline, provided that each of them pushes it only one way.
-  That covers sums, differences, minimums and maximums, and products and quotients of numbers that
-  can't be negative, as long as each number is sure to have a value. `==` and `!=` are covered where
-  one side always stays below the other, or always equals it. So is an `and`, an `or` or a `not` that
-  such comparisons settle. src/settled.stet has the exact terms.
+  uncertain, however many stations are offline, provided that each station pushes it the same way
+  wherever it's mentioned. That covers sums, differences, minimums and maximums, and products and
+  quotients of numbers that can't be negative, as long as each number is sure to have a value. On
+  the same terms, `==` and `!=` are covered where one side always stays below the other, or always
+  equals it. So is an `and`, an `or` or a `not` that such comparisons settle. src/settled.stet has
+  the exact terms.
 - If the reading of either file reports a mistake, no result is printed. Otherwise a run that
   succeeds prints the table of those results, and nothing else.
 
