@@ -88,6 +88,12 @@ test "a mistake in a trigger is pointed out, and nothing is run" with scenarios 
   })
 }
 
+test "a comment ends at a lone CR" with scenarios {
+  with_example(() => {
+    expect at_market("bikes < 2  # nearly empty\r  and docks > 100\r") == "quiet  t  Market St\n"
+  })
+}
+
 const bad_rows: List<Text> = [
   "x,0,0,9,10", "x,0,0,9,", "x,0,181,9,1", "x,0,0,9", "x,0,0,9,1,1", "x,0,0,9,1\"", "s0,0,0,9,1",
 ]
