@@ -144,6 +144,41 @@ fn expect_mistake(result: CommandResult, place: Str) {
   expect result.stderr.starts_with(place)
 }
 
+// All that Unicode counts as the end of a line.
+const line_ends: List<Text> = [
+  "\n",
+  "\r\n",
+  "\r",
+  "\u{b}",
+  "\u{c}",
+  "\u{85}",
+  "\u{2028}",
+  "\u{2029}",
+]
+
+test "results and mistakes are the same however a trigger file's lines end" (seed: u64)
+    with scenarios {
+  var rng = random.new(seed)
+  city = model.random_city(edit rng)
+  var lines = List<Text>()
+  for index in 0..3 {
+    condition = model.random_question(edit rng, city.size, 1).source(:where_needed)
+    lines.push("trigger t{index} at every station when")
+    lines.extend(condition.words().map(word => "{word}"))
+  }
+
+  if rng.below(2) == 0 {
+    lines.insert(rng.below(lines.size), model.pick(edit rng, bad_triggers))
+  }
+
+  commented = lines.map(line => line + model.pick(edit rng, [" ", " # a comment"]))
+  mixed = commented.map(line => line + model.pick(edit rng, line_ends)).join("")
+  with_example(() => {
+    write_file("stations", model.city_file(city))
+    expect run_triggers(mixed) == run_triggers(commented.join("\n"))
+  })
+}
+
 test "the other exit codes" with scenarios {
   with_example(() => {
     expect run_command("--help").stdout.contains("usage")
