@@ -28,6 +28,8 @@
 - Results come in the order of the triggers, and then of the snapshot's stations.
 - Only the first mistake is reported, and the snapshot is checked before the triggers.
 - Naming a station that the snapshot lacks is a mistake, and so is using a trigger's name twice.
+- A line of a trigger file may end with LF, CR LF, CR or any other of Unicode's line breaks, so a
+  trigger can't name a station whose name contains one. The snapshot's lines end with LF or CR LF.
 - A trigger's name has letters, digits, `_` and `-`.
 - Station names match exactly, including case, once the spaces around a CSV cell are dropped. Column
   names and `offline` may be in any case.

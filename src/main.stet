@@ -42,7 +42,7 @@ fn run(options: Options) {
     }
   }
 
-  source = read(options.triggers)
+  source = with_lf_line_ends(read(options.triggers))
   rows = read(options.snapshot)
   stations = snapshot.read(rows) catch e {
     fail Failure.mistake(
@@ -64,6 +64,18 @@ fn run(options: Options) {
 fn read(file: cli.File) -> Text {
   text = io.read_text(file.path()) catch e { fail Failure.read_failed("{e}") }
   text.trim_prefix("\u{feff}")
+}
+
+// An editor may show any of these as the end of a line, but the parser only ends a comment, or
+// counts a line, at an LF.
+fn with_lf_line_ends(text: Str) -> Text {
+  var plain = ""
+  for c in text.replace("\r\n", "\n").chars {
+    is_line_end = c is '\r' | '\u{b}' | '\u{c}' | '\u{85}' | '\u{2028}' | '\u{2029}'
+    plain.push_char(if is_line_end { '\n' } else { c })
+  }
+
+  plain
 }
 
 // The line that holds an offset, with a caret under that place.
