@@ -209,3 +209,20 @@ test "a divisor that may be zero doesn't block what the known counts settle" {
   )
   expect run(triggers, stations).map(outcome => outcome.verdict) == [:quiet, :fired]
 }
+
+test "a divisor that itself divides by an unknown count doesn't block a settled comparison" {
+  var city = List.filled(each(6, 200), Dock { north: 1, east: 0, capacity: 20, bikes: none })
+  city.insert(0, Dock { north: 0, east: 0, capacity: 9, bikes: 0 })
+  stations = snapshot.read(model.city_file(city))
+  condition = each(
+    "bikes / min(bikes / docks within 1km) > 1",
+    "bikes / sum(bikes / docks within 1km) > 1",
+    "bikes / (sum(bikes within 1km) / sum(docks within 1km) - 1) > 1",
+    "docks / min(bikes / docks within 1km) < 0",
+  )
+  triggers = parser.parse(
+    "trigger no at \"s0\" when {condition} trigger yes at \"s0\" when not {condition}",
+    stations,
+  )
+  expect run(triggers, stations).map(outcome => outcome.verdict) == [:quiet, :fired]
+}
