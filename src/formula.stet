@@ -131,6 +131,9 @@ pub fn Term.range(self, spans: [Span]) -> Range {
     if fits(counts, spans) { result.holds(@value(counts)) }
   }
 
+  // A part with no limits would hide whatever the known counts say about the whole.
+  claim result is not :anything
+
   claim every from: List<Int> {
     every to: List<Int> {
       if are_opposite(from, to, spans) and @rises(from, to) {

@@ -54,7 +54,7 @@ pub fn random_city(edit rng: Rng) -> List<Dock> {
 
 pub fn random_radius(edit rng: Rng) -> Int { max(rng.below(550) - 50, 0) }
 
-fn random_amount(edit rng: Rng, stations: Size, depth: Int) -> Amount {
+pub fn random_amount(edit rng: Rng, stations: Size, depth: Int) -> Amount {
   match rng.below(if depth == 0 { 3 } else { 9 }) {
     0 => :halves(rng.below(9))
     1 => :field(pick(edit rng, ["bikes", "docks", "capacity"]), none)
@@ -69,6 +69,24 @@ fn random_amount(edit rng: Rng, stations: Size, depth: Int) -> Amount {
       random_amount(edit rng, stations, depth - 1),
       pick(edit rng, ["+", "-", "*", "/"]),
       random_amount(edit rng, stations, depth - 1),
+    )
+  }
+}
+
+// An amount that's built from just these fields and operators, with no negative number in it.
+pub fn random_amount_of(edit rng: Rng, fields: [Text], operators: [Text], depth: Int) -> Amount {
+  match rng.below(if depth == 0 { 3 } else { 9 }) {
+    0 => :halves(rng.below(9))
+    1 | 2 => :field(pick(edit rng, fields), none)
+    3 | 4 | 5 => :around(
+      pick(edit rng, ["sum", "min", "max"]),
+      random_amount_of(edit rng, fields, operators, depth - 1),
+      random_radius(edit rng),
+    )
+    else => :arithmetic(
+      random_amount_of(edit rng, fields, operators, depth - 1),
+      pick(edit rng, operators),
+      random_amount_of(edit rng, fields, operators, depth - 1),
     )
   }
 }

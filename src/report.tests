@@ -226,3 +226,25 @@ test "a divisor that itself divides by an unknown count doesn't block a settled 
   )
   expect run(triggers, stations).map(outcome => outcome.verdict) == [:quiet, :fired]
 }
+
+test "a zero or a sign settles a comparison with no search, whatever the unknown part" (seed: u64) {
+  var rng = random.new(seed)
+  for _ in 0..5 {
+    var city = model.random_places(edit rng, 8)
+    city[0].bikes = 0
+    stations = snapshot.read(model.city_file(city))
+    any_amount = model.random_amount(edit rng, city.size, 3)
+    nonnegative =
+      model.random_amount_of(edit rng, ["bikes", "docks", "capacity"], ["+", "*", "/"], 3)
+    operator = model.pick(edit rng, ["*", "/"])
+    never_true: List<Question> = [
+      :comparing(:arithmetic(:field("bikes", 0), operator, any_amount), "!=", :halves(0)),
+      :comparing(:arithmetic(:halves(2), operator, nonnegative), "<", :halves(0)),
+    ]
+
+    for question in never_true {
+      outcomes = outcomes_of(question.source(:where_needed), stations, effort: 0)
+      expect outcomes.all(outcome => outcome.verdict is :quiet)
+    }
+  }
+}
