@@ -11,8 +11,8 @@
 - **When do the known counts "settle" a comparison?** Taken as: when the least and the greatest that
   each side can be settle it. `2 * sum(…) == 41` is never true, but only because counts are whole, and
   in general that's as hard as subset sum. So it's left to the search, which may give up.
-- **Must rule 4 hold for a divisor that may be zero and itself divides by an unknown count,** as in
-  `bikes / sum(bikes / docks within 1km) > 1`? Today that's left to the search too.
+  So is a limit that turns on just how close to zero a divisor can come, such as
+  `10 / (sum(…) - 20.5) <= 20`.
 
 ## Rules that must always hold
 1. A van is never sent on a guess: a trigger fires only if its condition holds for every count that

@@ -103,10 +103,10 @@ These are only tested, mostly by comparing random triggers with a model that tri
   may be zero, or with counts that cancel.
 - That a result doesn't name more stations than it should.
 
-Two kinds of comparison are left to the search even if no count appears twice, so they can run out
-of combinations beside a handful of offline stations. One is certain only because some values can't
-be reached, such as `2 * sum(bikes within 1km) == 41`. The other has a divisor that may be zero and
-itself divides by an unknown count.
+One kind of comparison is left to the search even if no count appears twice, so it can run out of
+combinations beside four or more offline stations. It's certain only because counts are whole, so
+that some values can't be reached. Examples are `2 * sum(bikes within 1km) == 41`, and a limit on a
+quotient that turns on just how close to zero its divisor can come.
 
 With 2,000 stations, a tenth of them offline, a trigger at every station takes under a second for a
 radius of 1 km, and about 7 seconds if the radius covers the city. Each search that runs out adds

@@ -1,5 +1,6 @@
 // A trigger's condition at one station, written in terms of the counts that aren't known.
 import ./fraction { Fraction }
+import ./height { Height }
 import ./range { Operator, Range }
 import ./ratio { Ratio }
 
@@ -152,13 +153,42 @@ pub fn Term.range(self, spans: [Span]) -> Range {
     :reciprocal(inner) => {
       divisors = inner.range(spans)
       inverse = divisors.reciprocal()
-      if inverse is :anything and inner.scale() is some(scale) {
-        divisors.reciprocal_in_steps(scale)
+      if inverse is :anything {
+        divisors.reciprocal_within(inner.reciprocal_limit(spans))
       } else {
         inverse
       }
     }
     :combined(operator, left, right) => left.range(spans).combine(operator, right.range(spans))
+  }
+}
+
+// The farthest from zero that 1 divided by the term can be. Counts are whole, so there's a limit.
+fn Term.reciprocal_limit(self, spans: [Span]) -> Fraction {
+  claim every counts: List<Int> {
+    if fits(counts, spans) { range.is_within(range.reciprocal_of(@value(counts)), result) }
+  } by {
+    if @value(counts) is some(x) and @scale() is some(scale) {
+      ratio.reciprocal_is_limited(x, scale.exact())
+    }
+  }
+
+  // Every term has a height, but for a sum, a scale gives a much closer limit.
+  limit = @height(spans).reciprocal().limit()
+  if @scale() is some(scale) { scale.lesser(limit) } else { limit }
+}
+
+fn Term.height(self, spans: [Span]) -> Height {
+  claim every counts: List<Int> {
+    if fits(counts, spans) { result.covers(@value(counts)) }
+  }
+
+  match self {
+    :constant(number) => Height.of(number)
+    :no_value => Height.up_to(0)
+    :bikes(station) => Height.up_to(spans[station].high)
+    :reciprocal(inner) => inner.height(spans).reciprocal()
+    :combined(operator, left, right) => left.height(spans).combine(operator, right.height(spans))
   }
 }
 

@@ -20,6 +20,20 @@ pub fn Fraction.whole(number: Int) -> Fraction {
   Fraction { numerator: Integer.from_int(number), denominator: Integer.from_int(1) }
 }
 
+pub fn Fraction.of_integer(number: Integer) -> Fraction {
+  spec value = ratio.whole(number.value())
+  claim result.exact() == value by { ratio.is_its_own_fraction(value) }
+
+  Fraction { numerator: number, denominator: Integer.from_int(1) }
+}
+
+// The numerator and the denominator.
+pub fn Fraction.parts(self) -> (Integer, Integer) {
+  claim result.1.value() > 0 and @exact() == ratio.of(result.0.value(), result.1.value())
+
+  (@numerator, @denominator)
+}
+
 // Reads digits with an optional fractional part, such as "12" or "0.25".
 pub fn Fraction.read(text: Str) -> Fraction? {
   (whole, after_point) = text.cut('.')

@@ -176,28 +176,29 @@ pub fn Range.reciprocal(self) -> Range {
   if self is :between(_, _) { :between(from, to) } else { :between_or_none(from, to) }
 }
 
-// The reciprocal of a number that may be zero, but becomes whole when it's multiplied by `scale`.
-// Such a number can't be close to zero, so its reciprocal can't be large.
-pub fn Range.reciprocal_in_steps(self, scale: Fraction) -> Range {
-  proved require scale.exact().sign() > 0
+// The reciprocal of a number that may be zero, given how far from zero that reciprocal can be.
+pub fn Range.reciprocal_within(self, limit: Fraction) -> Range {
   claim every x: Ratio? {
-    if @holds(x) and is_whole_at(x, scale) { result.holds(reciprocal_of(x)) }
+    if @holds(x) and is_within(reciprocal_of(x), limit) { result.holds(reciprocal_of(x)) }
   } by {
-    if x is some(value) and value.sign() != 0 {
-      ratio.reciprocal_is_limited(value, scale.exact())
-      if self is :between(low, high) {
-        if value.sign() > 0 { ratio.reciprocal_reverses_order(value, high.exact()) }
+    if x is some(value) and @ends() is some((low, high)) {
+      if value.sign() > 0 { ratio.reciprocal_reverses_order(value, high.exact()) }
 
-        // The same holds below zero.
-        if value.sign() < 0 { ratio.reciprocal_reverses_order(low.exact(), value) }
-      }
+      // The same holds below zero.
+      if value.sign() < 0 { ratio.reciprocal_reverses_order(low.exact(), value) }
     }
   }
 
-  :between(low, high) = self else return :anything
-  from = if low.sign() >= 0 and high.reciprocal() is some(least) { least } else { scale.negative() }
-  to = if high.sign() <= 0 and low.reciprocal() is some(greatest) { greatest } else { scale }
+  (low, high) = @ends() else return self
+  from = if low.sign() >= 0 and high.reciprocal() is some(least) { least } else { limit.negative() }
+  to = if high.sign() <= 0 and low.reciprocal() is some(greatest) { greatest } else { limit }
   :between_or_none(from, to)
+}
+
+pub spec fn is_within(value: Ratio?, limit: Fraction) -> Bool {
+  if value is some(x) {
+    ratio.whole(-1).times(limit.exact()).at_most(x) and x.at_most(limit.exact())
+  }
 }
 
 pub spec fn is_whole_at(value: Ratio?, scale: Fraction) -> Bool {

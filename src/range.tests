@@ -39,8 +39,8 @@ test "arithmetic on no value has no value" {
 test "a whole number that may be zero has a reciprocal from -1 to 1" {
   one = Fraction.whole(1)
   quarter = Fraction.read("0.25") else panic("that's a number")
-  expect from_to(0, 4).reciprocal_in_steps(one) == :between_or_none(quarter, one)
-  expect from_to(-4, 0).reciprocal_in_steps(one)
+  expect from_to(0, 4).reciprocal_within(one) == :between_or_none(quarter, one)
+  expect from_to(-4, 0).reciprocal_within(one)
     == :between_or_none(one.negative(), quarter.negative())
-  expect from_to(-4, 4).reciprocal_in_steps(one) == :between_or_none(one.negative(), one)
+  expect from_to(-4, 4).reciprocal_within(one) == :between_or_none(one.negative(), one)
 }

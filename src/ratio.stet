@@ -337,3 +337,63 @@ pub proof fn common_multiple(x: Ratio, a: Ratio, b: Ratio, top: Int, bottom: Int
     whole_arithmetic(x.times(b), whole(top))
   }
 }
+
+// The laws of height, which is how large a fraction's numerator and denominator are.
+
+pub spec fn Ratio.is_no_higher(self, top: Int, bottom: Int) -> Bool {
+  @top.abs() <= top and @bottom <= bottom
+}
+
+proof fn lowest_terms_are_no_higher(top: Int, bottom: Int) {
+  require bottom > 0
+  decreases bottom
+  claim lowest_terms(top, bottom).0.abs() <= top.abs() and lowest_terms(top, bottom).1 <= bottom
+
+  rest = top - top.floor_div(bottom) * bottom
+  if rest != 0 { lowest_terms_are_no_higher(bottom, rest) }
+  prove lowest_terms(top, bottom).1 <= bottom
+  mul_monotonic(lowest_terms(top, bottom).1, bottom, top.abs())
+}
+
+pub proof fn reducing_lowers(top: Int, bottom: Int) {
+  require bottom > 0
+  claim of(top, bottom).is_no_higher(top.abs(), bottom)
+
+  lowest_terms_are_no_higher(top, bottom)
+}
+
+pub proof fn reciprocal_swaps_height(x: Ratio) {
+  claim if x.reciprocal() is some(y) { y.is_no_higher(x.bottom, x.top.abs()) }
+
+  if x.top > 0 { reducing_lowers(x.bottom, x.top) }
+  if x.top < 0 { reducing_lowers(-x.bottom, -x.top) }
+}
+
+proof fn product_is_limited(a: Int, a_limit: Int, b: Int, b_limit: Int) {
+  require a.abs() <= a_limit, b.abs() <= b_limit
+  claim (a * b).abs() <= a_limit * b_limit
+
+  mul_monotonic(a.abs(), a_limit, b.abs())
+  mul_monotonic(b.abs(), b_limit, a_limit)
+}
+
+pub proof fn height_of_results(x: Ratio, a: Int, b: Int, y: Ratio, c: Int, d: Int) {
+  require x.is_no_higher(a, b), y.is_no_higher(c, d)
+  claim x.plus(y).is_no_higher(a * d + c * b, b * d)
+  claim x.times(y).is_no_higher(a * c, b * d)
+
+  reducing_lowers(x.top * y.bottom + y.top * x.bottom, x.bottom * y.bottom)
+  reducing_lowers(x.top * y.top, x.bottom * y.bottom)
+  product_is_limited(x.top, a, y.bottom, d)
+  product_is_limited(y.top, c, x.bottom, b)
+  product_is_limited(x.top, a, y.top, c)
+  product_is_limited(x.bottom, b, y.bottom, d)
+}
+
+pub proof fn numerator_is_a_limit(x: Ratio, limit: Int) {
+  require x.top.abs() <= limit
+  claim whole(-1).times(whole(limit)).at_most(x) and x.at_most(whole(limit))
+
+  whole_arithmetic(whole(-1), whole(limit))
+  mul_monotonic(1, x.bottom, limit)
+}
