@@ -63,6 +63,19 @@ test "a number with no value is explained" with scenarios {
   })
 }
 
+test "a division by zero is explained even beside an offline station" with scenarios {
+  with_example(() => {
+    write_file(
+      "stations",
+      "name,latitude,longitude,capacity,bikes\nA,0,0,9,4\nB,0,0,9,0\nC,0,0,9,offline\nD,1,1,0,offline",
+    )
+    expect run_triggers(`trigger t at "A" when not bikes / min(bikes within 1km) < 2`).stdout
+      == "fired  t  A  division by zero at \"A\"\n"
+    expect run_triggers(`trigger t at "D" when 1 / docks > 0`).stdout
+      == "quiet  t  D  division by zero at \"D\"\n"
+  })
+}
+
 test "a search that gives up says so" with scenarios {
   with_example(() => {
     write_file(
