@@ -248,3 +248,23 @@ test "a zero or a sign settles a comparison with no search, whatever the unknown
     }
   }
 }
+
+// Each count pushes these divisors one way, so the known counts show whether they're always zero.
+test "a quotient gets a remark just when it's certain to have no value" (seed: u64) {
+  var rng = random.new(seed)
+  for _ in 0..5 {
+    var city = model.random_city(edit rng)
+    for edit dock in city {
+      if dock.bikes is not none and rng.below(2) == 0 { dock.bikes = rng.below(2) * dock.capacity }
+    }
+
+    fields: List<Text> = [model.pick(edit rng, ["bikes", "docks"]), "capacity"]
+    divisor = model.random_amount_of(edit rng, fields, ["+", "*"], 2)
+    has_value = Question.comparing(:arithmetic(:halves(2), "/", divisor), ">", :halves(0))
+    stations = snapshot.read(model.city_file(city))
+    for here, outcome in outcomes_of(has_value.source(:where_needed), stations) {
+      expect outcome.gaps.is_empty()
+        == model.worlds(city).any(world => has_value.holds(city, world, here))
+    }
+  }
+}
