@@ -52,7 +52,7 @@ don't matter, and `#` begins a comment. For a quote inside a station's name, wri
 
 A sum of no stations is 0. A minimum or maximum of no stations has no value, and nor does a division
 by zero, or anything that's worked out from one of those. **Every comparison with no value is
-false**, so `not` of it is true. The result's line says when that's certain to have happened.
+false**, so `not` of it is true. The result's line says when the known counts show that this happened.
 So `bikes / sum(bikes within 1km) > 0.5` is quiet at an empty station, even if the sum may be zero.
 
 ## When an unknown count appears twice

@@ -3,7 +3,7 @@
 part proofs/linear
 
 import ./algebra { add, fold, multiply }
-import ./formula { Term, bikes_at, gains }
+import ./formula { Span, Term, bikes_at, gains }
 import ./fraction { Fraction }
 import ./range { Operator, is_nonnegative }
 import ./ratio { Ratio }
@@ -245,6 +245,15 @@ fn Linear.scaled(take self, factor: Fraction) -> Linear {
   }
 
   scaled
+}
+
+// Whether its range shows that it's zero if it has a value, even if it mentions unknown counts.
+pub fn Linear.can_only_be_zero(self, spans: [Span]) -> Bool {
+  if @is_known() {
+    @constant.sign() == 0
+  } else {
+    (copy self).into_term().range(spans).is_only_zero()
+  }
 }
 
 // Returns none if this is known to be zero.

@@ -70,6 +70,11 @@ pub fn Range.is_known(self) -> Bool {
   }
 }
 
+// Whether the number is zero if it has a value.
+pub fn Range.is_only_zero(self) -> Bool {
+  @ends() is some((low, high)) and low.sign() == 0 and high.sign() == 0
+}
+
 // The least and the greatest that the number can be, if it has a value.
 fn Range.ends(self) -> (read Fraction, read Fraction)? {
   match self {

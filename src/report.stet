@@ -44,7 +44,7 @@ fn run_one(
   proved require snapshot.has_spans(spans)
   claim result.answers(Question { trigger, station }, snapshot)
 
-  translation = translate.translate(trigger.condition, station, snapshot)
+  translation = translate.translate(trigger.condition, station, snapshot, spans)
   Outcome {
     trigger: trigger.name,
     station,
@@ -70,7 +70,7 @@ pub proof fn negation_keeps_doubt(
     if plain.verdict is :uncertain(_) { negated.verdict == plain.verdict }
   }
 
-  translate.keeps_negation(trigger.condition, station, snapshot)
+  translate.keeps_negation(trigger.condition, station, snapshot, spans)
 }
 
 spec data Question { trigger: Trigger, station: Int }

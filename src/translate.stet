@@ -13,20 +13,31 @@ pub type Gap = zero_divisor(station: Size) | no_neighbors(station: Size)
 
 pub data Translation { formula: Formula, gaps: List<Gap> }
 
-type Translator { snapshot: read Snapshot, gaps: Set<Gap> = Set() }
+type Translator { snapshot: read Snapshot, spans: [Span], gaps: Set<Gap> = Set() }
 
-pub fn translate(condition: Condition, station: Size, snapshot: Snapshot) -> Translation {
+// `spans` are the snapshot's.
+pub fn translate(
+  condition: Condition,
+  station: Size,
+  snapshot: Snapshot,
+  spans: [Span],
+) -> Translation {
   claim says(result.formula, condition, station, snapshot)
   claim stays_settled(result.formula, condition, station, snapshot)
 
-  var translator = Translator { snapshot }
+  var translator = Translator { snapshot, spans }
   formula = translator.condition(condition, station)
   Translation { formula, gaps: translator.gaps.keys() }
 }
 
-pub proof fn keeps_negation(condition: Condition, station: Size, snapshot: Snapshot) {
-  claim if translate(condition, station, snapshot) returns plain
-      and translate(:negated(condition), station, snapshot) returns negated {
+pub proof fn keeps_negation(
+  condition: Condition,
+  station: Size,
+  snapshot: Snapshot,
+  spans: [Span],
+) {
+  claim if translate(condition, station, snapshot, spans) returns plain
+      and translate(:negated(condition), station, snapshot, spans) returns negated {
     negated.formula == :negated(plain.formula)
   }
 }
@@ -205,7 +216,7 @@ fn Translator.number(edit self, number: Number, here: Size) -> Linear {
     :literal(value) => linear.known(value)
     :reading(reading, station) => @reading(reading, station else here)
     :negative(inner) => linear.whole(0).minus(@number(inner, here))
-    :reciprocal(inner) => @number(inner, here).reciprocal() else @gap(:zero_divisor(here))
+    :reciprocal(inner) => @reciprocal(@number(inner, here), here)
     :sum(parts) => linear.sum(@each_part(parts, here))
     :product(parts) => linear.product(@each_part(parts, here))
     :nearby(aggregate, inner, meters) => {
@@ -217,6 +228,11 @@ fn Translator.number(edit self, number: Number, here: Size) -> Linear {
       }
     }
   }
+}
+
+fn Translator.reciprocal(edit self, take divisor: Linear, here: Size) -> Linear {
+  if divisor.can_only_be_zero(@spans) { @gaps.add(:zero_divisor(here)) }
+  divisor.reciprocal() else linear.no_value()
 }
 
 fn Translator.each_part(edit self, parts: [Number], here: Size) -> List<Linear> {

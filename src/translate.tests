@@ -11,7 +11,12 @@ const stations = """
 
 fn at_a(condition: Str) -> Translation {
   city = snapshot.read(stations)
-  translate(parser.parse("trigger t at \"A\" when {condition}", city)[0].condition, 0, city)
+  translate(
+    parser.parse("trigger t at \"A\" when {condition}", city)[0].condition,
+    0,
+    city,
+    city.spans(),
+  )
 }
 
 fn is_worth(text: Str, value: Int) -> Bool {
