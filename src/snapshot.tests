@@ -20,6 +20,11 @@ test "a spreadsheet's export is read" {
   expect snapshot.find("5th") is none
 }
 
+test "two ignored columns may share a name" {
+  text = "name,note,latitude,longitude,capacity,bikes,{each("note", "Note")}\nA,x,0,0,9,4,y\n"
+  expect problem(text) == "none"
+}
+
 test "neighbors are the other stations in reach" {
   snapshot = read(header + "A,0,0,1,1\nB,0,0,1,1\nC,0.001,0,1,1\nD,0,0.002,1,1\n")
   expect snapshot.neighbors(0, 0.0) == [1]
