@@ -1,3 +1,6 @@
+import random
+import ./model
+
 const header = "name,latitude,longitude,capacity,bikes\n"
 
 fn problem(text: Str) -> Text {
@@ -23,6 +26,26 @@ test "a spreadsheet's export is read" {
 test "two ignored columns may share a name" {
   text = "name,note,latitude,longitude,capacity,bikes,{each("note", "Note")}\nA,x,0,0,9,4,y\n"
   expect problem(text) == "none"
+}
+
+test "other columns change nothing, whatever they're called and wherever they are" (seed: u64) {
+  var rng = random.new(seed)
+  plain = model.city_file(model.random_city(edit rng))
+  var rows = plain.lines().map(line => line.split(',').map(cell => "{cell}"))
+  for _ in 0..rng.below(6) {
+    at = rng.below(rows[0].size + 1)
+    for edit row in rows {
+      row.insert(at, model.pick(edit rng, ["", "id", " ID", "bikes_1", "7", "\"name,bikes\""]))
+    }
+  }
+
+  expect read(rows.map(row => row.join(",")).join("\n")).stations == read(plain).stations
+}
+
+test "a column that's needed can't appear twice" {
+  column = each(columns)
+  again = each(column, " {column.upper_ascii()} ")
+  expect problem("{header.trim()},{again}\nA,0,0,9,4,5\n") == "1: two columns have the same name"
 }
 
 test "neighbors are the other stations in reach" {
