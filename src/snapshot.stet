@@ -22,17 +22,38 @@ pub fn read(text: Str) -> Snapshot {
   }
 }
 
+// The header is read here, since `csv.named_reader` refuses any name that's repeated, even if it's
+// one to ignore.
 fn read_rows(text: Str) -> Snapshot {
-  var rows = csv.named_reader(text, ',')
-  rows.rename_columns(name => name.trim().lower_ascii())
-  if columns.first_where(column => not rows.names.has(column)) is some(missing) {
-    fail mistake(rows, "the header has no `{missing}` column. It needs {columns.join(", ")}")
+  var rows = csv.reader(text, ',')
+  header: List<Text> = if rows.next() {
+    rows.row.map(name => name.trim().lower_ascii())
+  } else {
+    []
+  }
+
+  for column in columns {
+    match header.count(name => name == column) {
+      0 => fail mistake(
+        rows.line,
+        "the header has no `{column}` column. It needs {columns.join(", ")}",
+      )
+      1 => {}
+      else => fail csv.ParseError { line: rows.line, kind: :duplicate_column }
+    }
   }
 
   var stations = List<Station>(), by_name = Map<Text, Size>()
   while rows.next() {
-    station = read_station(rows)
-    if by_name.has(station.name) { fail mistake(rows, "\"{station.name}\" is listed twice") }
+    if rows.row.size != header.size {
+      fail csv.ParseError { line: rows.line, kind: :wrong_cell_count }
+    }
+
+    station = read_station(Row { header, cells: rows.row, line: rows.line })
+    if by_name.has(station.name) {
+      fail mistake(rows.line, "\"{station.name}\" is listed twice")
+    }
+
     by_name[station.name] = stations.size
     stations.push(station)
   }
@@ -40,9 +61,11 @@ fn read_rows(text: Str) -> Snapshot {
   Snapshot { stations, by_name }
 }
 
-fn read_station(row: csv.Reader) -> Station {
+type Row { header: [Text], cells: [Text], line: Int } where cells.size == header.size
+
+fn read_station(row: Row) -> Station {
   name = cell(row, "name")
-  if name.is_empty() { fail mistake(row, "the station has no name") }
+  if name.is_empty() { fail mistake(row.line, "the station has no name") }
   latitude = cell(row, "latitude").to_float().map(degrees => Latitude.of(degrees))
   longitude = cell(row, "longitude").to_float().map(degrees => Longitude.of(degrees))
   some(some(north)) = latitude else fail bad_cell(row, "latitude", "a number from -90 to 90")
@@ -63,14 +86,15 @@ fn read_station(row: csv.Reader) -> Station {
 
 fn read_count(text: Str) -> Count? { Count.of(try text.to_int()) }
 
-fn cell(row: csv.Reader, column: Str) -> Text {
-  unicode.trim(row.get(column) else panic("the header was checked"))
+fn cell(row: Row, column: Str) -> Text {
+  at = row.header.find_where(name => name == column) else panic("the header was checked")
+  unicode.trim(row.cells[at])
 }
 
-fn mistake(row: csv.Reader, message: Str) -> Mistake { Mistake { line: row.line, message } }
+fn mistake(line: Int, message: Str) -> Mistake { Mistake { line, message } }
 
-fn bad_cell(row: csv.Reader, column: Str, wanted: Str) -> Mistake {
-  mistake(row, "{column} must be {wanted}, but it's \"{cell(row, column)}\"")
+fn bad_cell(row: Row, column: Str, wanted: Str) -> Mistake {
+  mistake(row.line, "{column} must be {wanted}, but it's \"{cell(row, column)}\"")
 }
 
 pub fn Snapshot.find(self, name: Str) -> Size? { @by_name.get(name) }
