@@ -16,16 +16,27 @@ pub fn run(
   effort: Size = verdict.default_effort,
 ) -> List<Outcome> {
   claim answer(result, questions(triggers, snapshot), snapshot)
+  claim if snapshot.spans() returns limits {
+    stand_alone(result, questions(triggers, snapshot), snapshot, limits, effort)
+  }
 
   spans = snapshot.spans()
   var outcomes = List<Outcome>()
   for at, trigger in triggers {
     invariant answer(outcomes, questions(triggers[..at], snapshot), snapshot)
+    invariant stand_alone(outcomes, questions(triggers[..at], snapshot), snapshot, spans, effort)
 
     spec asked = questions(triggers[..at], snapshot)
     (first, end) = if trigger.station is some(only) { (only, only + 1) } else { (0, spans.size) }
     for station in first..end {
       invariant answer(outcomes, asked + at_stations(trigger, first, station), snapshot)
+      invariant stand_alone(
+        outcomes,
+        asked + at_stations(trigger, first, station),
+        snapshot,
+        spans,
+        effort,
+      )
 
       outcomes.push(run_one(trigger, station, snapshot, spans, effort))
     }
@@ -55,15 +66,49 @@ fn run_one(
 
 // Rule 3. It compares two outcomes, so it isn't among those in rules.stet.
 pub proof fn negation_keeps_doubt(
+  triggers: [Trigger],
+  snapshot: Snapshot,
+  effort: Size,
+  plain: Size,
+  negated: Size,
+) {
+  asked = questions(triggers, snapshot)
+
+  require plain < asked.size, negated < asked.size
+  require asked[negated].station == asked[plain].station
+  require asked[negated].trigger.condition is :negated(inner)
+    and identical(inner, asked[plain].trigger.condition)
+
+  claim if run(triggers, snapshot, effort) returns outcomes {
+    if outcomes[plain].verdict is :uncertain(_) {
+      outcomes[negated].verdict == outcomes[plain].verdict
+    }
+  }
+
+  if run(triggers, snapshot, effort) returns outcomes {
+    prove outcomes[plain].stands_alone(asked[plain].trigger, snapshot, snapshot.spans(), effort)
+    prove outcomes[negated].stands_alone(asked[negated].trigger, snapshot, snapshot.spans(), effort)
+    one_keeps_doubt(
+      asked[plain].trigger,
+      asked[negated].trigger,
+      outcomes[plain].station,
+      snapshot,
+      snapshot.spans(),
+      effort,
+    )
+  }
+}
+
+proof fn one_keeps_doubt(
   trigger: Trigger,
+  opposite: Trigger,
   station: Size,
   snapshot: Snapshot,
   spans: [Span],
   effort: Size,
 ) {
-  opposite = Trigger { ..trigger, condition: :negated(trigger.condition) }
-
   require snapshot.has_spans(spans)
+  require opposite.condition is :negated(inner) and identical(inner, trigger.condition)
 
   claim if run_one(trigger, station, snapshot, spans, effort) returns plain
       and run_one(opposite, station, snapshot, spans, effort) returns negated {
@@ -93,6 +138,32 @@ spec fn at_stations(trigger: Trigger, first: Int, end: Int) -> [Question] {
 spec fn answer(outcomes: [Outcome], asked: [Question], snapshot: Snapshot) -> Bool {
   outcomes.size == asked.size
     and every i, outcome in outcomes { outcome.answers(asked[i], snapshot) }
+}
+
+// Each verdict is the one that its trigger would get by itself, whatever else is run.
+spec fn stand_alone(
+  outcomes: [Outcome],
+  asked: [Question],
+  snapshot: Snapshot,
+  spans: [Span],
+  effort: Size,
+) -> Bool {
+  outcomes.size == asked.size and every i, outcome in outcomes {
+    outcome.stands_alone(asked[i].trigger, snapshot, spans, effort)
+  }
+}
+
+spec fn Outcome.stands_alone(
+  self,
+  trigger: Trigger,
+  snapshot: Snapshot,
+  spans: [Span],
+  effort: Size,
+) -> Bool {
+  opaque
+  snapshot.has_spans(spans)
+    and run_one(trigger, @station, snapshot, spans, effort) returns _
+    and @verdict == run_one(trigger, @station, snapshot, spans, effort).verdict
 }
 
 spec fn Outcome.answers(self, question: Question, snapshot: Snapshot) -> Bool {
