@@ -89,7 +89,6 @@ pub proof fn sum_without(values: [Ratio?], at: Int) {
 
   (front, back) = (values[..at], values[at + 1..])
   fold_in_two(:plus, front + [values[at]], back)
-  fold_in_two(:plus, front, back)
   swaps(:plus, fold(:plus, front), values[at], fold(:plus, back))
 }
 

@@ -478,10 +478,6 @@ pub fn Linear.into_term(take self) -> Term {
 fn multiple(factor: Fraction, take term: Term) -> Term {
   claim is_multiple(result, factor, term)
 
-  prove every counts: List<Int> {
-    multiply(term.value(counts), factor.exact()) == multiply(factor.exact(), term.value(counts))
-  }
-
   if factor == Fraction.whole(1) { term } else { :combined(:times, :constant(factor), term) }
 }
 

@@ -251,7 +251,6 @@ pub proof fn plus_zero(a: Ratio, b: Ratio) {
   claim if a == whole(0) { a.plus(b) == b }
   claim if b == whole(0) { a.plus(b) == a }
 
-  zero_and_one(a)
   zero_and_one(b)
 }
 
@@ -259,8 +258,6 @@ pub proof fn times_one(a: Ratio, b: Ratio) {
   about a.times(b)
   claim if a == whole(1) { a.times(b) == b }
   claim if b == whole(1) { a.times(b) == a }
-
-  zero_and_one(a)
 }
 
 pub proof fn sign_of_sum(a: Ratio, b: Ratio) {
@@ -308,7 +305,6 @@ pub proof fn reciprocal_is_limited(x: Ratio, scale: Ratio) {
     (top, bottom) = (x.bottom * x.sign(), x.top.abs())
     mul_monotonic(1, steps.abs(), x.bottom * scale.bottom)
     prove x.bottom * scale.bottom <= bottom * scale.top
-    order_of_fractions(top, bottom, scale.top, scale.bottom)
     order_of_fractions(-scale.top, scale.bottom, top, bottom)
   }
 }
@@ -351,8 +347,6 @@ proof fn lowest_terms_are_no_higher(top: Int, bottom: Int) {
 
   rest = top - top.floor_div(bottom) * bottom
   if rest != 0 { lowest_terms_are_no_higher(bottom, rest) }
-  prove lowest_terms(top, bottom).1 <= bottom
-  mul_monotonic(lowest_terms(top, bottom).1, bottom, top.abs())
 }
 
 pub proof fn reducing_lowers(top: Int, bottom: Int) {
@@ -366,15 +360,14 @@ pub proof fn reciprocal_swaps_height(x: Ratio) {
   claim if x.reciprocal() is some(y) { y.is_no_higher(x.bottom, x.top.abs()) }
 
   if x.top > 0 { reducing_lowers(x.bottom, x.top) }
+
+  // The same holds below zero.
   if x.top < 0 { reducing_lowers(-x.bottom, -x.top) }
 }
 
 proof fn product_is_limited(a: Int, a_limit: Int, b: Int, b_limit: Int) {
   require a.abs() <= a_limit, b.abs() <= b_limit
   claim (a * b).abs() <= a_limit * b_limit
-
-  mul_monotonic(a.abs(), a_limit, b.abs())
-  mul_monotonic(b.abs(), b_limit, a_limit)
 }
 
 pub proof fn height_of_results(x: Ratio, a: Int, b: Int, y: Ratio, c: Int, d: Int) {
@@ -393,7 +386,4 @@ pub proof fn height_of_results(x: Ratio, a: Int, b: Int, y: Ratio, c: Int, d: In
 pub proof fn numerator_is_a_limit(x: Ratio, limit: Int) {
   require x.top.abs() <= limit
   claim whole(-1).times(whole(limit)).at_most(x) and x.at_most(whole(limit))
-
-  whole_arithmetic(whole(-1), whole(limit))
-  mul_monotonic(1, x.bottom, limit)
 }

@@ -86,8 +86,6 @@ pub proof fn negation_keeps_doubt(
   }
 
   if run(triggers, snapshot, effort) returns outcomes {
-    prove outcomes[plain].stands_alone(asked[plain].trigger, snapshot, snapshot.spans(), effort)
-    prove outcomes[negated].stands_alone(asked[negated].trigger, snapshot, snapshot.spans(), effort)
     one_keeps_doubt(
       asked[plain].trigger,
       asked[negated].trigger,

@@ -6,7 +6,6 @@ proof fn terms_in_two(operator: Operator, front: [Term], back: [Term], counts: [
   claim combined(operator, front + back, counts)
     == operator.apply(combined(operator, front, counts), combined(operator, back, counts))
 
-  map_join(front, back, term => term.value(counts))
   algebra.fold_in_two(
     operator,
     front.map(term => term.value(counts)),
@@ -238,7 +237,6 @@ proof fn lists_its_parts(number: Linear, multiples: [Term], counts: [Int]) {
   prove multiples.map(term => term.value(counts)) == shares(number.weights.entry_list(), counts)
   terms_in_two(:plus, number.others, multiples, counts)
   algebra.associates(:plus, in_others, in_weights, number.constant.exact())
-  algebra.commutes(:plus, in_weights, number.constant.exact())
   algebra.commutes(:plus, in_others, add(number.constant.exact(), in_weights))
   ratio.zero_and_one(number.constant.exact())
 }
