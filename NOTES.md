@@ -12,7 +12,15 @@
   each side can be settle it. `2 * sum(…) == 41` is never true, but only because counts are whole, and
   in general that's as hard as subset sum. So it's left to the search, which may give up.
   So is a limit that turns on just how close to zero a divisor can come, such as
-  `10 / (sum(…) - 20.5) <= 20`.
+  `10 / (sum(…) - 20.5) <= 20`. The case that a dispatcher is likeliest to meet is a share, as in
+  `sum(bikes …) / sum(capacity …) != 0.5`. With an odd capacity it's always true, but beside four
+  offline stations it may be uncertain. Is that worth a special rule?
+- **Should a snapshot that may have been cut short be refused?** Today the last line needn't end with
+  a line break, so a count of 15 that's cut to 1 is believed. A header with no stations gives no
+  results, and isn't a mistake.
+- **How long may a run take?** The spec gives no limit. On 2,000 stations,
+  `min(sum(bikes within 500m) within 50km)` takes a minute, and with nine in ten offline,
+  `sum(bikes within 500m) / sum(bikes within 1km) > 0.5` takes over two.
 
 ## Rules that must always hold
 1. A van is never sent on a guess: a trigger fires only if its condition holds for every count that
@@ -30,9 +38,11 @@
 - Naming a station that the snapshot lacks is a mistake, and so is using a trigger's name twice.
 - A line of a trigger file may end with LF, CR LF, CR or any other of Unicode's line breaks, so a
   trigger can't name a station whose name contains one. The snapshot's lines end with LF or CR LF.
-- A trigger's name has letters, digits, `_` and `-`.
+- A trigger's name has letters, digits, `_` and `-`. Combining marks, such as Hindi's vowel signs,
+  don't count as letters.
 - Station names match exactly, including case, once the spaces around a CSV cell are dropped. Column
   names and `offline` may be in any case.
+- A snapshot may repeat the name of a column that's ignored, but not of one that's needed.
 - A blank count is a mistake, and isn't taken to mean offline. So is a count above the capacity.
 - An offline station with a capacity of 0 is known to be empty.
 - Distances are measured on a sphere with the Earth's mean radius, and aren't rounded.

@@ -52,8 +52,9 @@ don't matter, and `#` begins a comment. For a quote inside a station's name, wri
 
 A sum of no stations is 0. A minimum or maximum of no stations has no value, and nor does a division
 by zero, or anything that's worked out from one of those. **Every comparison with no value is
-false**, so `not` of it is true. The result's line says when the known counts show that this happened.
-So `bikes / sum(bikes within 1km) > 0.5` is quiet at an empty station, even if the sum may be zero.
+false**, so `not` of it is true. The result's line says when the known counts show that this
+happened. So `bikes / sum(bikes within 1km) > 0.5` is quiet at an empty station, even if the sum may
+be zero.
 
 ## When an unknown count appears twice
 An offline station has one count, however often it's mentioned. So `bikes + docks == capacity` and
@@ -101,6 +102,8 @@ These are only tested, mostly by comparing random triggers with a model that tri
 - The wording of the table, including the remarks on numbers with no value.
 - That offline stations don't block a settled comparison with a negative factor, with a divisor that
   may be zero, or with counts that cancel.
+- How far the search gets before it says that there were too many combinations. The proofs allow it
+  to say that of any condition that isn't settled in the way described above.
 - That a result doesn't name more stations than it should.
 
 One kind of comparison is left to the search even if no count appears twice, so it can run out of
@@ -111,4 +114,4 @@ quotient that turns on just how close to zero its divisor can come.
 With 2,000 stations, a tenth of them offline, a trigger at every station takes under a second for a
 radius of 1 km, and about 7 seconds if the radius covers the city. Each search that runs out adds
 about a tenth of a second, and an aggregate inside another multiplies the work by the number of
-neighbors.
+neighbors. Either can add up to a minute or more, and nothing is printed until the run is done.
