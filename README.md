@@ -45,7 +45,8 @@ don't matter, and `#` begins a comment. For a quote inside a station's name, wri
 | `12`, `0.25` | A number. Arithmetic is exact, so `1 / 3 * 3 == 1`. |
 | `bikes`, `docks`, `capacity` | This station's bikes, its empty docks, and the two together |
 | `bikes of "Old Mill"` | The same, of a named station |
-| `sum(X within 500m)`, `min(…)`, `max(…)` | X, worked out at each *other* station that's at most that far away in a straight line. The unit is `m` or `km`. `sum(1 within 1km)` counts the neighbors. |
+| `sum(X within 500m)`, `min(…)`, `max(…)` | X, worked out at each *other* station that's at most that far away in a straight line. The unit is `m` or `km`. |
+| `count(stations within 500m)` | How many of those neighbors there are |
 | `( )`, then `-X`, then `*` `/`, then `+` `-` | Arithmetic, from the tightest binding to the loosest |
 | `<` `<=` `==` `!=` `>=` `>` | Comparisons, which can't be chained |
 | `not`, then `and`, then `or` | Logic, which binds more loosely still |

@@ -185,14 +185,28 @@ fn Parser.operand(edit self) -> Parsed {
     return Parsed { offset, expression: :number(@nearby(aggregate)) }
   }
 
-  fail @unexpected("a number, `bikes`, `docks`, `capacity`, `sum`, `min`, `max` or `(`")
+  if @eat("count") { return Parsed { offset, expression: :number(@count()) } }
+
+  fail @unexpected("a number, `bikes`, `docks`, `capacity`, `sum`, `min`, `max`, `count` or `(`")
 }
 
 fn Parser.nearby(edit self, aggregate: Aggregate) -> Number {
   example = "as in `{aggregate.name}(bikes within 500m)`"
   if not @input.eat_token("(") { fail @unexpected("`(`, {example}") }
   inner = @disjunction()
-  each_value = @as_number(inner)
+  @within(aggregate, @as_number(inner), example)
+}
+
+// A count is a sum of ones.
+fn Parser.count(edit self) -> Number {
+  example = "as in `count(stations within 500m)`"
+  if not @input.eat_token("(") { fail @unexpected("`(`, {example}") }
+  if not @eat("stations") { fail @unexpected("`stations`, {example}") }
+  @within(:sum, :literal(Fraction.whole(1)), example)
+}
+
+// Reads the rest of an aggregate, from `within` to the closing bracket.
+fn Parser.within(edit self, aggregate: Aggregate, take each_value: Number, example: Str) -> Number {
   if not @eat("within") { fail @unexpected("`within`, {example}") }
   meters = @distance()
   if not @input.eat_token(")") { fail @unexpected("`)`") }

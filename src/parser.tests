@@ -36,6 +36,19 @@ test "readings and distances" {
     == :compared(:nearby(:min, :reading(:docks, none), 1005.0), :at_least, :reading(:bikes, 0))
 }
 
+test "a count is a sum of ones, and only stations can be counted" {
+  expect condition("count(stations within 5m) > 2") == condition("sum(1 within 5m) > 2")
+  expect problem_in("count(bikes within 5m) > 2")
+    == "2:7: expected `stations`, as in `count(stations within 500m)`, but found `bikes`"
+  expect problem_in("count(stations) > 2")
+    == "2:15: expected `within`, as in `count(stations within 500m)`, but found `)`"
+}
+
+test "a trigger may be named after any word of the language" {
+  name = each("count", "stations", "where")
+  expect triggers_in("trigger {name} at every station when 1 < 2")[0].name == name
+}
+
 test "mistakes in a trigger's heading" {
   expect problem("when") == "1:1: expected `trigger`, but found `when`"
   expect problem("trigger") == "1:8: expected the trigger's name, but found the end of the file"
@@ -52,7 +65,7 @@ test "mistakes in a trigger's heading" {
 
 test "mistakes in a condition" {
   expect problem_in("bike < 2")
-    == "2:1: expected a number, `bikes`, `docks`, `capacity`, `sum`, `min`, `max` or `(`, but found `bike`"
+    == "2:1: expected a number, `bikes`, `docks`, `capacity`, `sum`, `min`, `max`, `count` or `(`, but found `bike`"
   expect problem_in("bikes = 2") == "2:7: to test for equality, write `==`"
   expect problem_in("1 < bikes < 5") == "2:11: comparisons can't be chained. Join them with `and`"
   expect problem_in("1 < 2 && 2 < 3")
