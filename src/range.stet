@@ -76,11 +76,31 @@ pub fn Range.is_only_zero(self) -> Bool {
 }
 
 // The least and the greatest that the number can be, if it has a value.
-fn Range.ends(self) -> (read Fraction, read Fraction)? {
+pub fn Range.ends(self) -> (read Fraction, read Fraction)? {
   match self {
     :between(low, high) | :between_or_none(low, high) => (low, high)
     :no_value | :anything => none
   }
+}
+
+// The narrowest range that holds both.
+pub fn Range.union(self, other: Range) -> Range {
+  claim every x: Ratio? {
+    if @holds(x) or other.holds(x) { result.holds(x) }
+  }
+
+  if self is :anything or other is :anything { return :anything }
+  (low, high) = @ends() else return other.or_no_value()
+  (other_low, other_high) = other.ends() else return @or_no_value()
+  if self is :between(_, _) and other is :between(_, _) {
+    :between(low.lesser(other_low), high.greater(other_high))
+  } else {
+    :between_or_none(low.lesser(other_low), high.greater(other_high))
+  }
+}
+
+fn Range.or_no_value(self) -> Range {
+  if self is :between(low, high) { :between_or_none(low, high) } else { self }
 }
 
 pub fn Range.combine(self, operator: Operator, other: Range) -> Range {
