@@ -4,8 +4,10 @@ part proofs/blame
 import ./algebra { add }
 import ./formula { Comparison, Formula, Span, Term, fits }
 import ./fraction { Fraction }
+import ./pool { Member, Pool }
 import ./range { Operator, Range }
 import ./ratio { Ratio }
+import ./share { ExactShare, Extent }
 
 // Returns each station once, in the snapshot's order. The list is empty just when the formula's
 // estimate is settled.
@@ -104,6 +106,7 @@ fn in_term(term: Term, context: Context, spans: [Span]) -> List<Size> {
     :constant(_) | :no_value => []
     :bikes(station) => [station]
     :reciprocal(inner) => in_term(inner, context.lost(), spans)
+    :filtered(pool) => in_pool(pool, context, spans)
     :combined(operator, left, right) => {
       left_values = left.range(spans)
       right_values = right.range(spans)
@@ -175,6 +178,53 @@ fn can_matter(operator: Operator, operand: Range, other: Range) -> Bool {
     :plus | :times => true
     :lesser => not other_high.at_most(low)
     :greater => not high.at_most(other_low)
+  }
+}
+
+fn in_pool(pool: Pool, context: Context, spans: [Span]) -> List<Size> {
+  claim are_unknown(result, spans)
+  claim every a: List<Int> {
+    every b: List<Int> {
+      if agree(a, b, result, spans) {
+        context.confuses(pool.share(a).total(pool.operator), pool.share(b).total(pool.operator))
+      }
+    }
+  }
+
+  known = Extent.exactly(pool.known)
+  var stations = List<Size>()
+  for member in pool.open {
+    with_known = known.join(pool.operator, member.extent(spans))
+    if not context.ignores(pool.operator, with_known) {
+      stations.append(in_member(member, context, spans))
+    }
+  }
+
+  stations
+}
+
+// Whether it makes no difference which of these shares some of the neighbors give.
+fn Context.ignores(self, operator: Operator, shares: Extent) -> Bool {
+  match operator {
+    :plus | :times => shares.total(operator).is_known()
+    :lesser | :greater => match shares {
+      :nothing => true
+      :sometimes(_) => false
+      :always(values) => values.is_known() or @is_settled_by(values)
+    }
+  }
+}
+
+fn in_member(member: Member, context: Context, spans: [Span]) -> List<Size> {
+  claim are_unknown(result, spans)
+  claim every a: List<Int> {
+    every b: List<Int> {
+      if agree(a, b, result, spans) { member.share(a) == member.share(b) }
+    }
+  }
+
+  match member {
+    :tested(filter, term) => in_formula(filter, spans) + in_term(term, context.lost(), spans)
   }
 }
 

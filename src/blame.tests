@@ -1,4 +1,4 @@
-import ./shorthand { compare, number, offline, plus, times }
+import ./shorthand { compare, number, offline, plus, pool_of, times }
 
 test "stations are named once each, in order" {
   total = plus(plus(:bikes(2), :bikes(0)), :bikes(2))
@@ -38,4 +38,18 @@ test "a divisor that may be zero is named" {
 test "a divisor that can only spoil a minimum by being zero is named" {
   least = Term.combined(:lesser, plus(:reciprocal(:bikes(0)), number(20)), :bikes(1))
   expect stations_behind(compare(least, :less, 5), offline([9, 9])) == [0, 1]
+}
+
+test "a station that can only pass or fail a filter is named" {
+  spans = offline([9, 9, 9])
+  members = [0, 1, 2].map(at => Member.tested(compare(:bikes(at), :less, 5 * at), number(1)))
+  expect stations_behind(compare(pool_of(:plus, members, spans), :less, 2), spans) == [1]
+}
+
+test "a station that's too small to matter to a filtered maximum isn't named" {
+  spans = offline([12, 20, 0])
+  members = [0, 1, 2].map(at => Member.tested(compare(:bikes(at), :unequal, 5), :bikes(at)))
+  most = pool_of(:greater, members, spans)
+  expect stations_behind(compare(most, :greater, 12), spans) == [1]
+  expect stations_behind(compare(most, :at_least, 12), spans) == [0, 1]
 }

@@ -1,6 +1,7 @@
 // A trigger's condition at one station, written in terms of the counts that aren't known.
 import ./fraction { Fraction }
 import ./height { Height }
+import ./pool { Pool }
 import ./range { Operator, Range }
 import ./ratio { Ratio }
 
@@ -13,6 +14,7 @@ pub type Term =
   | bikes(station: Size)
   | reciprocal(Term)
   | combined(Operator, Term, Term)
+  | filtered(Pool)
 
 pub type Formula =
   | compared(Comparison, Term)  // The term is compared with zero.
@@ -41,6 +43,7 @@ pub spec fn Term.value(self, counts: [Int]) -> Ratio? {
     :bikes(station) => bikes_at(station, counts)
     :reciprocal(inner) => range.reciprocal_of(inner.value(counts))
     :combined(operator, left, right) => operator.apply(left.value(counts), right.value(counts))
+    :filtered(pool) => pool.share(counts).total(pool.operator)
   }
 }
 
@@ -82,7 +85,7 @@ pub spec fn gains(station: Int, from: [Int], to: [Int]) -> Bool {
 pub spec fn Term.rises(self, from: [Int], to: [Int]) -> Bool {
   match self {
     :constant(_) => true
-    :no_value => false
+    :no_value | :filtered(_) => false
     :bikes(station) => gains(station, from, to)
     :reciprocal(inner) =>
       inner.rises(to, from) and range.keeps_sign(inner.value(from), inner.value(to))
@@ -160,6 +163,7 @@ pub fn Term.range(self, spans: [Span]) -> Range {
       }
     }
     :combined(operator, left, right) => left.range(spans).combine(operator, right.range(spans))
+    :filtered(pool) => pool.extent(spans).total(pool.operator)
   }
 }
 
@@ -178,7 +182,7 @@ fn Term.reciprocal_limit(self, spans: [Span]) -> Fraction {
   if @scale() is some(scale) { scale.lesser(limit) } else { limit }
 }
 
-fn Term.height(self, spans: [Span]) -> Height {
+pub fn Term.height(self, spans: [Span]) -> Height {
   claim every counts: List<Int> {
     if fits(counts, spans) { result.covers(@value(counts)) }
   }
@@ -189,11 +193,12 @@ fn Term.height(self, spans: [Span]) -> Height {
     :bikes(station) => Height.up_to(spans[station].high)
     :reciprocal(inner) => inner.height(spans).reciprocal()
     :combined(operator, left, right) => left.height(spans).combine(operator, right.height(spans))
+    :filtered(pool) => pool.height(spans)
   }
 }
 
 // A factor that makes the term a whole number, whatever the counts. There's none if it divides by
-// an unknown.
+// an unknown, or has a filter.
 fn Term.scale(self) -> Fraction? {
   claim if result is some(scale) { scale.exact().sign() > 0 }
   claim if result is some(scale) {
@@ -201,7 +206,7 @@ fn Term.scale(self) -> Fraction? {
   }
 
   match self {
-    :no_value | :reciprocal(_) => none
+    :no_value | :reciprocal(_) | :filtered(_) => none
     :bikes(_) => Fraction.whole(1)
     :constant(number) => scale_of(number)
     :combined(operator, left, right) => operator.scale(try left.scale(), try right.scale())

@@ -62,11 +62,16 @@ pub fn Height.combine(self, operator: Operator, other: Height) -> Height {
       bottom: @bottom.mul(other.bottom),
     }
     :times => Height { top: @top.mul(other.top), bottom: @bottom.mul(other.bottom) }
-    :lesser | :greater => Height {
-      top: larger(@top, other.top),
-      bottom: larger(@bottom, other.bottom),
-    }
+    :lesser | :greater => @union(other)
   }
+}
+
+pub fn Height.union(self, other: Height) -> Height {
+  claim every x: Ratio? {
+    if @covers(x) or other.covers(x) { result.covers(x) }
+  }
+
+  Height { top: larger(@top, other.top), bottom: larger(@bottom, other.bottom) }
 }
 
 fn larger(a: Integer, b: Integer) -> Integer {

@@ -100,7 +100,7 @@ pub fn Range.union(self, other: Range) -> Range {
 }
 
 fn Range.or_no_value(self) -> Range {
-  if self is :between(low, high) { :between_or_none(low, high) } else { self }
+  if self is :between(low, high) { :between_or_none(copy low, copy high) } else { self }
 }
 
 pub fn Range.combine(self, operator: Operator, other: Range) -> Range {

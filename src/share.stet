@@ -2,6 +2,7 @@
 // nothing, which is different from giving a zero or a number with no value.
 import ./algebra { fold }
 import ./fraction { Fraction }
+import ./height { Height }
 import ./range { Operator, Range }
 import ./ratio { Ratio }
 
@@ -25,6 +26,11 @@ pub spec fn ExactShare.join(self, operator: Operator, other: ExactShare) -> Exac
   :given(operator.apply(x, y))
 }
 
+pub spec fn join_all(operator: Operator, first: ExactShare, rest: [ExactShare]) -> ExactShare {
+  last = rest.last() else return first
+  join_all(operator, first, rest[..rest.size - 1]).join(operator, last)
+}
+
 // The number, if this is the share of all the neighbors.
 pub spec fn ExactShare.total(self, operator: Operator) -> Ratio? {
   if self is :given(value) { value } else { fold(operator, []) }
@@ -38,6 +44,16 @@ pub fn Share.join(self, operator: Operator, other: Share) -> Share {
   :number(x) = self else return :no_value
   :number(y) = other else return :no_value
   :number(operator.calculate(x, y))
+}
+
+pub spec fn ExactShare.is_under(self, height: Height) -> Bool {
+  if self is :given(value) { height.covers(value) }
+}
+
+pub fn Share.height(self) -> Height {
+  claim @exact().is_under(result)
+
+  if self is :number(value) { Height.of(value) } else { Height.up_to(0) }
 }
 
 // What's known about a share: whether it may be nothing, and its range if it isn't.

@@ -1,6 +1,8 @@
 // Short ways for tests to write formulas.
 import ./formula { Comparison, Formula, Span, Term }
 import ./fraction { Fraction }
+import ./pool { Member, Pool }
+import ./range { Operator }
 
 pub fn number(value: Int) -> Term { :constant(Fraction.whole(value)) }
 pub fn plus(left: Term, right: Term) -> Term { :combined(:plus, left, right) }
@@ -12,4 +14,10 @@ pub fn compare(term: Term, comparison: Comparison, limit: Int) -> Formula {
 
 pub fn offline(capacities: [Int]) -> List<Span> {
   capacities.map(capacity => Span { low: 0, high: capacity })
+}
+
+pub fn pool_of(operator: Operator, members: [Member], spans: [Span]) -> Term {
+  var pool = Pool { operator }
+  for member in members { pool.add(member, spans) }
+  :filtered(pool)
 }
