@@ -5,6 +5,7 @@ part proofs/linear
 import ./algebra { add, fold, multiply }
 import ./formula { Span, Term, bikes_at, gains }
 import ./fraction { Fraction }
+import ./pool { Pool }
 import ./range { Operator, is_nonnegative }
 import ./ratio { Ratio }
 
@@ -285,6 +286,16 @@ fn of_term(take term: Term) -> Linear {
   }
 
   Linear { others: [term] }
+}
+
+pub fn filtered(take pool: Pool) -> Linear {
+  claim every counts: List<Int> {
+    result.value(counts) == pool.share(counts).total(pool.operator)
+  }
+
+  if pool.open.is_empty() and pool.known is :number(value) { return known(value) }
+  if pool.is_empty() and pool.operator is :plus { return whole(0) }
+  of_term(:filtered(pool))
 }
 
 pub fn sum(take parts: List<Linear>) -> Linear {

@@ -117,6 +117,8 @@ const bad_triggers: List<Text> = [
   "trigger x at every station when bikes",
   "trigger x at every station when 1 < 2 < 3",
   "trigger x at every station when bikes of \"s0 < 2",
+  "trigger x at every station when sum(bikes within 300m where docks) > 0",
+  "trigger x at every station when count(bikes within 300m) > 0",
   "or (1 < 2) + 1 < 2",
   ")",
 ]
@@ -223,4 +225,143 @@ test "a damaged file gets results or a message" (position: u16, new_byte: u8?, i
 
     expect result.stdout.is_empty() or result.stderr.is_empty()
   })
+}
+
+const hub_stations = """
+  name,latitude,longitude,capacity,bikes
+  Hub,37.79,-122.4,20,1
+  North,37.792,-122.4,15,2
+  East,37.79,-122.397,20,0
+  South,37.788,-122.4,30,25
+  Mill,37.79,-122.403,12,offline
+  Closed,37.791,-122.399,0,0
+  Far,37.85,-122.4,10,5
+
+  """
+
+fn expect_results(stations: Str, triggers: Str, stdout: Str) {
+  with_example(() => {
+    write_file("stations", stations)
+    expect run_triggers(triggers) == CommandResult { stdout }
+  })
+}
+
+test "a count of the neighbors that pass a filter" with scenarios {
+  triggers = """
+    trigger count at "Hub" when count(stations within 300m) == 5
+    trigger two-low at "Hub"
+      when count(stations within 300m where capacity > 0 and bikes <= 2) >= 2
+    trigger three-low at "Hub"
+      when count(stations within 300m where capacity > 0 and bikes <= 2) >= 3
+    trigger not-three at "Hub"
+      when not count(stations within 300m where capacity > 0 and bikes <= 2) >= 3
+    trigger four-low at "Hub"
+      when count(stations within 300m where capacity > 0 and bikes <= 2) >= 4
+    """
+  stdout = """
+    fired      count      Hub
+    fired      two-low    Hub
+    uncertain  three-low  Hub  depends on offline "Mill"
+    uncertain  not-three  Hub  depends on offline "Mill"
+    quiet      four-low   Hub
+
+    """
+  expect_results(hub_stations, triggers, stdout)
+}
+
+test "a neighbor that's left out can't spoil a number" with scenarios {
+  triggers = """
+    trigger where at "Hub" when min(bikes / capacity within 300m where capacity > 0) < 0.1
+    trigger unfiltered at "Hub" when min(bikes / capacity within 300m) < 0.1
+    trigger let-in at "Hub" when min(bikes / capacity within 300m where capacity < 18) < 0.5
+    trigger in-filter at "Hub" when count(stations within 250m where bikes / capacity < 0.2) == 1
+    trigger guarded at "Hub" when max(capacity / bikes within 300m where bikes > 0) <= 12
+    """
+  stdout = """
+    fired  where       Hub
+    quiet  unfiltered  Hub  division by zero at "Closed"
+    quiet  let-in      Hub  division by zero at "Closed"
+    fired  in-filter   Hub  division by zero at "Closed"
+    fired  guarded     Hub
+
+    """
+  expect_results(hub_stations, triggers, stdout)
+}
+
+test "an offline neighbor has one count in the filter, the number and the rest" with scenarios {
+  triggers = """
+    trigger floor at "Hub" when sum(bikes within 300m where bikes >= 10) >= 25
+    trigger gap at "Hub" when sum(bikes within 300m where bikes >= 10) == 30
+    trigger top at "Hub" when sum(bikes within 300m where bikes >= 10) > 36
+    trigger halves at "Hub"
+      when sum(bikes within 300m where bikes >= 10)
+        + sum(bikes within 300m where not bikes >= 10)
+        == sum(bikes within 300m)
+    trigger linked at "Hub"
+      when count(stations within 300m where bikes >= 10) == 2 or bikes of "Mill" < 10
+    """
+  stdout = """
+    fired      floor   Hub
+    quiet      gap     Hub
+    uncertain  top     Hub  depends on offline "Mill"
+    fired      halves  Hub
+    fired      linked  Hub
+
+    """
+  expect_results(hub_stations, triggers, stdout)
+}
+
+test "a filter that no neighbor passes" with scenarios {
+  triggers = """
+    trigger none-pass at "Hub" when max(bikes within 300m where capacity > 50) >= 0
+    trigger negated at "Hub" when not min(bikes within 300m where capacity > 50) >= 0
+    trigger zero at "Hub"
+      when sum(bikes within 300m where capacity > 50)
+        + count(stations within 300m where capacity > 50) == 0
+    trigger alone at "Far" when max(bikes within 300m where capacity > 50) >= 0
+    trigger may-pass at "Hub" when min(bikes within 300m where bikes > 5 and capacity < 20) > 5
+    trigger either-way at "Hub" when min(bikes within 300m where bikes > 5 and capacity < 20) <= 5
+    """
+  stdout = """
+    quiet      none-pass   Hub  no neighbors of "Hub" pass the filter
+    fired      negated     Hub  no neighbors of "Hub" pass the filter
+    fired      zero        Hub
+    quiet      alone       Far  no neighbors in reach of "Far"
+    uncertain  may-pass    Hub  depends on offline "Mill"
+    quiet      either-way  Hub
+
+    """
+  expect_results(hub_stations, triggers, stdout)
+}
+
+test "filters at every station, and one inside another" with scenarios {
+  stations = """
+    name,latitude,longitude,capacity,bikes
+    A,51.5,-0.1,10,8
+    B,51.502,-0.1,10,offline
+    C,51.504,-0.1,10,1
+    D,51.506,-0.1,4,offline
+    E,51.508,-0.1,10,9
+
+    """
+  triggers = """
+    trigger big at every station
+      when count(stations within 300m where capacity >= 10 and bikes <= 2) >= 1
+    trigger nested at every station
+      when count(stations within 300m where sum(bikes within 300m where bikes >= 5) >= 9) >= 1
+    """
+  stdout = """
+    uncertain  big     A  depends on offline "B"
+    fired      big     B
+    uncertain  big     C  depends on offline "B"
+    fired      big     D
+    quiet      big     E
+    quiet      nested  A
+    uncertain  nested  B  depends on offline "B"
+    fired      nested  C
+    uncertain  nested  D  depends on offline "B"
+    fired      nested  E
+
+    """
+  expect_results(stations, triggers, stdout)
 }

@@ -55,6 +55,10 @@ pub spec fn value(number: Number, here: Size, snapshot: Snapshot, counts: [Int])
       operator_of(aggregate),
       values_at(inner, snapshot.in_reach(here, meters), snapshot, counts),
     )
+    :filtered(aggregate, inner, meters, filter) => fold(
+      operator_of(aggregate),
+      values_where(inner, filter, snapshot.in_reach(here, meters), snapshot, counts),
+    )
   }
 }
 
@@ -79,4 +83,21 @@ pub spec fn values_at(
   last = stations.size - 1
   values_at(number, stations[..last], snapshot, counts)
     + [value(number, stations[last], snapshot, counts)]
+}
+
+// The number at each of the stations that pass the filter.
+pub spec fn values_where(
+  number: Number,
+  filter: Condition,
+  stations: [Size],
+  snapshot: Snapshot,
+  counts: [Int],
+) -> [Ratio?] {
+  last = stations.last() else return []
+  earlier = values_where(number, filter, stations[..stations.size - 1], snapshot, counts)
+  if holds(filter, last, snapshot, counts) {
+    earlier + [value(number, last, snapshot, counts)]
+  } else {
+    earlier
+  }
 }

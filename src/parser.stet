@@ -209,8 +209,12 @@ fn Parser.count(edit self) -> Number {
 fn Parser.within(edit self, aggregate: Aggregate, take each_value: Number, example: Str) -> Number {
   if not @eat("within") { fail @unexpected("`within`, {example}") }
   meters = @distance()
-  if not @input.eat_token(")") { fail @unexpected("`)`") }
-  :nearby(aggregate, each_value, meters)
+  if @input.eat_token(")") { return :nearby(aggregate, each_value, meters) }
+  if not @eat("where") { fail @unexpected("`where` or `)`") }
+  parsed = @disjunction()
+  filter = @as_condition(parsed)
+  if not @input.eat_token(")") { fail @unexpected("an operator or `)`") }
+  :filtered(aggregate, each_value, meters, filter)
 }
 
 fn Parser.distance(edit self) -> F64 {

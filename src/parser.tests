@@ -44,6 +44,23 @@ test "a count is a sum of ones, and only stations can be counted" {
     == "2:15: expected `within`, as in `count(stations within 500m)`, but found `)`"
 }
 
+test "a filter runs to the closing bracket" {
+  expect condition("max(docks within 5m where 1 < 2 or not 3 < 4) > bikes") == :compared(
+    :filtered(:max, :reading(:docks, none), 5.0, condition("1 < 2 or not 3 < 4")),
+    :greater,
+    :reading(:bikes, none),
+  )
+}
+
+test "mistakes in a filter" {
+  expect problem_in("sum(bikes within 5m where\n  docks) > 0")
+    == "3:3: this is a number, but a condition is needed here. Compare it, as in `bikes < 3`"
+  expect problem_in("sum(bikes within 5m when docks < 2) > 0")
+    == "2:21: expected `where` or `)`, but found `when`"
+  expect problem_in("count(stations within 5m where 1 < 2 where 2 < 3) > 0")
+    == "2:38: expected an operator or `)`, but found `where`"
+}
+
 test "a trigger may be named after any word of the language" {
   name = each("count", "stations", "where")
   expect triggers_in("trigger {name} at every station when 1 < 2")[0].name == name
@@ -89,6 +106,7 @@ test "numbers and conditions don't mix" {
 }
 
 test "deep nesting is refused" {
-  expect problem_in(each("(", "not ", "-", "sum(").repeat(100_000))
-    .ends_with("this is nested too deeply")
+  expect problem_in(
+    each("(", "not ", "-", "sum(", "count(stations within 1m where ").repeat(100_000)
+  ).ends_with("this is nested too deeply")
 }

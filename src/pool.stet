@@ -29,6 +29,9 @@ pub spec fn Member.share(self, counts: [Int]) -> ExactShare {
   }
 }
 
+// Whether every neighbor is known to be left out.
+pub fn Pool.is_empty(self) -> Bool { @known is :nothing and @open.is_empty() }
+
 pub fn Pool.add(edit self, take member: Member, spans: [Span]) {
   claim @operator == old @operator
   claim every counts: List<Int> {

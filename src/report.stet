@@ -188,6 +188,7 @@ fn cells(outcome: Outcome, snapshot: Snapshot) -> List<Text> {
     remarks.push(match gap {
       :zero_divisor(station) => "division by zero at {quoted_name(station, snapshot)}"
       :no_neighbors(station) => "no neighbors in reach of {quoted_name(station, snapshot)}"
+      :none_pass(station) => "no neighbors of {quoted_name(station, snapshot)} pass the filter"
     })
   }
 

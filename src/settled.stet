@@ -76,5 +76,6 @@ pub spec fn rises(number: Number, here: Size, snapshot: Snapshot, from: [Int], t
       (aggregate is :sum or neighbors.size > 0)
         and every neighbor in neighbors { rises(inner, neighbor, snapshot, from, to) }
     }
+    :filtered(_, _, _, _) => false
   }
 }

@@ -20,6 +20,7 @@ pub type Number =
   | sum(List<Number>)
   | product(List<Number>)
   | nearby(Aggregate, Number, meters: F64)
+  | filtered(Aggregate, Number, meters: F64, filter: Condition)
 
 pub type Reading = bikes | docks | capacity
 pub type Aggregate = sum | min | max

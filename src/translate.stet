@@ -3,25 +3,28 @@ import ./algebra
 import ./formula { Comparison, Formula, Span, are_opposite }
 import ./linear { Linear }
 import ./meaning
+import ./pool { Member, Pool }
+import ./range { Operator }
 import ./ratio { Ratio }
 import ./settled
 import ./snapshot { Snapshot }
-import ./syntax { Condition, Number, Reading }
+import ./syntax { Aggregate, Condition, Number, Reading }
 
 // A reason why some number in the condition has no value.
-pub type Gap = zero_divisor(station: Size) | no_neighbors(station: Size)
+pub type Gap = zero_divisor(station: Size) | no_neighbors(station: Size) | none_pass(station: Size)
 
 pub data Translation { formula: Formula, gaps: List<Gap> }
 
 type Translator { snapshot: read Snapshot, spans: [Span], gaps: Set<Gap> = Set() }
+  claim @snapshot.has_spans(@spans)
 
-// `spans` are the snapshot's.
 pub fn translate(
   condition: Condition,
   station: Size,
   snapshot: Snapshot,
   spans: [Span],
 ) -> Translation {
+  proved require snapshot.has_spans(spans)
   claim says(result.formula, condition, station, snapshot)
   claim stays_settled(result.formula, condition, station, snapshot)
 
@@ -36,6 +39,7 @@ pub proof fn keeps_negation(
   snapshot: Snapshot,
   spans: [Span],
 ) {
+  require snapshot.has_spans(spans)
   claim if translate(condition, station, snapshot, spans) returns plain
       and translate(:negated(condition), station, snapshot, spans) returns negated {
     negated.formula == :negated(plain.formula)
@@ -227,7 +231,43 @@ fn Translator.number(edit self, number: Number, here: Size) -> Linear {
         :max => linear.extreme(values, least: false) else @gap(:no_neighbors(here))
       }
     }
+    :filtered(aggregate, inner, meters, filter) => @filtered(aggregate, inner, meters, filter, here)
   }
+}
+
+fn Translator.filtered(
+  edit self,
+  aggregate: Aggregate,
+  number: Number,
+  meters: F64,
+  filter: Condition,
+  here: Size,
+) -> Linear {
+  neighbors = @snapshot.neighbors(here, meters)
+  var pool = Pool { operator: operator_of(aggregate) }
+  for neighbor in neighbors {
+    if @member(number, filter, neighbor) is some(member) { pool.add(member, @spans) }
+  }
+
+  if pool.is_empty() and aggregate is not :sum {
+    return @gap(if neighbors.is_empty() { :no_neighbors(here) } else { :none_pass(here) })
+  }
+
+  linear.filtered(pool)
+}
+
+table operator_of(aggregate: Aggregate) -> Operator {
+  :sum => :plus
+  :min => :lesser
+  :max => :greater
+}
+
+// Returns none if the known counts leave the neighbor out. The number then isn't translated, so it
+// notes no gaps.
+fn Translator.member(edit self, number: Number, filter: Condition, neighbor: Size) -> Member? {
+  passes = @condition(filter, neighbor)
+  if passes.estimate(@spans) == false { return none }
+  :tested(passes, @number(number, neighbor).into_term())
 }
 
 fn Translator.reciprocal(edit self, take divisor: Linear, here: Size) -> Linear {

@@ -45,3 +45,15 @@ test "each reason for having no value is noted once" {
   expect at_a("min(bikes within 5m) < max(bikes within 5m)").gaps == [:no_neighbors(0)]
   expect at_a("sum(1 / (bikes - 4) within 1km) < 1").gaps == [:zero_divisor(1)]
 }
+
+test "a filter notes gaps everywhere, but its number only where it may be passed" {
+  expect at_a("sum(1 / (bikes - 4) within 1km where bikes != 4) < 1").gaps == []
+  expect at_a("sum(1 / (capacity - 15) within 1km where bikes > 9) < 1").gaps == [:zero_divisor(2)]
+  expect at_a("count(stations within 1km where 1 > 2 and 1 / (bikes - 4) > 0) < 1").gaps
+    == [:zero_divisor(1)]
+}
+
+test "an empty minimum is blamed on the station whose neighbors they are" {
+  expect at_a("sum(min(bikes within 1km where capacity == 20) within 1km) < 1").gaps
+    == [:none_pass(1)]
+}
