@@ -10,6 +10,8 @@ pub type Amount =
   | opposite(Amount)
   | arithmetic(Amount, Text, Amount)
   | around(Text, Amount, meters: Int)
+  | among(Text, Amount, meters: Int, filter: Question)
+  | counting(meters: Int, filter: Question?)
 
 pub type Question =
   | comparing(Amount, Text, Amount)
@@ -55,7 +57,7 @@ pub fn random_city(edit rng: Rng) -> List<Dock> {
 pub fn random_radius(edit rng: Rng) -> Int { max(rng.below(550) - 50, 0) }
 
 pub fn random_amount(edit rng: Rng, stations: Size, depth: Int) -> Amount {
-  match rng.below(if depth == 0 { 3 } else { 9 }) {
+  match rng.below(if depth == 0 { 3 } else { 11 }) {
     0 => :halves(rng.below(9))
     1 => :field(pick(edit rng, ["bikes", "docks", "capacity"]), none)
     2 => :field(pick(edit rng, ["bikes", "docks", "capacity"]), rng.below(stations))
@@ -65,11 +67,39 @@ pub fn random_amount(edit rng: Rng, stations: Size, depth: Int) -> Amount {
       random_amount(edit rng, stations, depth - 1),
       random_radius(edit rng),
     )
+    6 | 7 => random_filtered(
+      edit rng,
+      random_amount(edit rng, stations, depth - 1),
+      random_filter(edit rng, stations, depth - 1),
+    )
     else => :arithmetic(
       random_amount(edit rng, stations, depth - 1),
       pick(edit rng, ["+", "-", "*", "/"]),
       random_amount(edit rng, stations, depth - 1),
     )
+  }
+}
+
+// A filtered sum, minimum or maximum of the amount, or else a count.
+pub fn random_filtered(edit rng: Rng, amount: Amount, filter: Question) -> Amount {
+  meters = random_radius(edit rng)
+  match rng.below(9) {
+    0 => :counting(meters, none)
+    1 | 2 => :counting(meters, filter)
+    else => :among(pick(edit rng, ["sum", "min", "max"]), amount, meters, filter)
+  }
+}
+
+fn random_filter(edit rng: Rng, stations: Size, depth: Int) -> Question {
+  first = Question.comparing(
+    random_amount(edit rng, stations, depth),
+    pick(edit rng, comparisons),
+    random_amount(edit rng, stations, 0),
+  )
+  match rng.below(5) {
+    0 => :denying(first)
+    1 => :joining(first, pick(edit rng, ["and", "or"]), random_filter(edit rng, stations, 0))
+    else => first
   }
 }
 
@@ -161,11 +191,17 @@ fn Amount.source(self, brackets: Brackets, needed: Int = 0) -> Text {
       right.source(brackets, tightness(sign) + 1),
       needed,
     )
-    :around(name, inner, meters) => {
-      radius = if meters % 2 == 0 { "{meters}m" } else { "{F64(meters) / 1000.0}km" }
-      "{name}({inner.source(brackets)} within {radius})"
-    }
+    :around(name, inner, meters) => "{name}({inner.source(brackets)} within {radius(meters)})"
+    :among(name, inner, meters, filter) =>
+      "{name}({inner.source(brackets)} within {radius(meters)} where {filter.source(brackets)})"
+    :counting(meters, none) => "count(stations within {radius(meters)})"
+    :counting(meters, some(filter)) =>
+      "count(stations within {radius(meters)} where {filter.source(brackets)})"
   }
+}
+
+fn radius(meters: Int) -> Text {
+  if meters % 2 == 0 { "{meters}m" } else { "{F64(meters) / 1000.0}km" }
 }
 
 pub fn Question.source(self, brackets: Brackets, needed: Int = 0) -> Text {
@@ -243,16 +279,25 @@ fn Amount.value(self, city: [Dock], world: [Int], here: Int) -> Value? {
     :opposite(inner) => calculate((0, 1), "-", try inner.value(city, world, here))
     :arithmetic(left, sign, right) =>
       calculate(try left.value(city, world, here), sign, try right.value(city, world, here))
-    :around(name, inner, meters) => {
-      var total: Value? = if name == "sum" { (0, 1) } else { none }
-      for other in neighbors(city, here, meters) {
-        value = try inner.value(city, world, other)
-        total = if total is some(before) { calculate(before, name, value) } else { value }
-      }
-
-      total
+    :around(name, inner, meters) => inner.over(name, neighbors(city, here, meters), city, world)
+    :among(name, inner, meters, filter) => {
+      passing = neighbors(city, here, meters).filter(other => filter.holds(city, world, other))
+      inner.over(name, passing, city, world)
     }
+    :counting(meters, none) => (neighbors(city, here, meters).size, 1)
+    :counting(meters, some(filter)) =>
+      (neighbors(city, here, meters).count(other => filter.holds(city, world, other)), 1)
   }
+}
+
+fn Amount.over(self, name: Str, stations: [Int], city: [Dock], world: [Int]) -> Value? {
+  var total: Value? = if name == "sum" { (0, 1) } else { none }
+  for other in stations {
+    value = try @value(city, world, other)
+    total = if total is some(before) { calculate(before, name, value) } else { value }
+  }
+
+  total
 }
 
 pub fn Question.holds(self, city: [Dock], world: [Int], here: Int) -> Bool {
@@ -295,6 +340,11 @@ fn Amount.reads(self, station: Int, city: [Dock], here: Int) -> Bool {
       left.reads(station, city, here) or right.reads(station, city, here)
     :around(_, inner, meters) =>
       neighbors(city, here, meters).any(other => inner.reads(station, city, other))
+    :among(_, inner, meters, filter) => neighbors(city, here, meters)
+      .any(other => inner.reads(station, city, other) or filter.reads(station, city, other))
+    :counting(_, none) => false
+    :counting(meters, some(filter)) =>
+      neighbors(city, here, meters).any(other => filter.reads(station, city, other))
   }
 }
 
