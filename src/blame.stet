@@ -225,6 +225,10 @@ fn in_member(member: Member, context: Context, spans: [Span]) -> List<Size> {
 
   match member {
     :tested(filter, term) => in_formula(filter, spans) + in_term(term, context.lost(), spans)
+    :listed(lookup) => {
+      span = spans[lookup.station]
+      if span.low == span.high { [] } else { [lookup.station] }
+    }
   }
 }
 

@@ -365,3 +365,38 @@ test "filters at every station, and one inside another" with scenarios {
     """
   expect_results(stations, triggers, stdout)
 }
+
+test "plain numbers are settled beside dozens of offline stations" with scenarios {
+  var stations = """
+    name,latitude,longitude,capacity,bikes
+    Hub,40.7,-74.0,20,1
+    K1,40.7005,-74.0,20,0
+    K2,40.701,-74.0,20,1
+    K3,40.7015,-74.0,20,2
+    K4,40.702,-74.0,20,18
+
+    """
+  for at in 0..40 {
+    (north, west) = (7000 + at % 8 * 2, (3 + at / 8 * 3).zero_pad(4))
+    stations.add("Out {at + 1},40.{north},-74.{west},20,offline\n")
+  }
+
+  triggers = """
+    trigger three-low at "Hub" when bikes <= 2 and count(stations within 1km where bikes <= 2) >= 3
+    trigger spare at "Hub" when sum(bikes - 10 within 1km where bikes > 10) >= 8
+    trigger dregs at "Hub" when sum(bikes within 1km where bikes < 5) > 163
+    trigger best-low at "Hub" when max(bikes within 1km where bikes < 5) < 5
+    trigger worst-high at "Hub" when min(bikes within 1km where docks < 6) < 15
+    trigger extremes at "Hub" when count(stations within 1km where bikes < 8 or docks < 15) >= 44
+    """
+  stdout = """
+    fired  three-low   Hub
+    fired  spare       Hub
+    quiet  dregs       Hub
+    fired  best-low    Hub
+    quiet  worst-high  Hub
+    fired  extremes    Hub
+
+    """
+  expect_results(stations, triggers, stdout)
+}

@@ -103,6 +103,39 @@ fn random_filter(edit rng: Rng, stations: Size, depth: Int) -> Question {
   }
 }
 
+// An amount that reads no station but the one that's being looked at.
+pub fn random_local_amount(edit rng: Rng, depth: Int) -> Amount {
+  match rng.below(if depth == 0 { 3 } else { 6 }) {
+    0 => :halves(rng.below(9))
+    1 | 2 => :field(pick(edit rng, ["bikes", "bikes", "docks", "capacity"]), none)
+    else => :arithmetic(
+      random_local_amount(edit rng, depth - 1),
+      pick(edit rng, ["+", "-", "*", "/"]),
+      random_local_amount(edit rng, depth - 1),
+    )
+  }
+}
+
+fn random_local_question(edit rng: Rng, depth: Int) -> Question {
+  match rng.below(if depth == 0 { 1 } else { 5 }) {
+    0 | 1 => :comparing(
+      random_local_amount(edit rng, 1),
+      pick(edit rng, comparisons),
+      random_local_amount(edit rng, 1),
+    )
+    2 => :denying(random_local_question(edit rng, depth - 1))
+    else => :joining(
+      random_local_question(edit rng, depth - 1),
+      pick(edit rng, ["and", "or"]),
+      random_local_question(edit rng, depth - 1),
+    )
+  }
+}
+
+pub fn random_plain_amount(edit rng: Rng) -> Amount {
+  random_filtered(edit rng, random_local_amount(edit rng, 2), random_local_question(edit rng, 2))
+}
+
 // An amount that's built from just these fields and operators, with no negative number in it.
 pub fn random_amount_of(edit rng: Rng, fields: [Text], operators: [Text], depth: Int) -> Amount {
   match rng.below(if depth == 0 { 3 } else { 9 }) {

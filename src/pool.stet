@@ -1,6 +1,7 @@
 // A filtered sum, minimum or maximum, written in terms of the counts that aren't known.
 import ./formula { Formula, Span, Term, fits }
 import ./height { Height }
+import ./lookup { Lookup }
 import ./range { Operator }
 import ./ratio { Ratio }
 import ./share { ExactShare, Extent, Share }
@@ -11,8 +12,10 @@ pub data Pool {
   open: List<Member> = [],  // The others.
 }
 
-// A neighbor gives its term if it passes the filter, and otherwise nothing.
-pub type Member = tested(filter: Formula, term: Term)
+// One neighbor.
+pub type Member =
+  | tested(filter: Formula, term: Term)  // It gives the term if it passes, and otherwise nothing.
+  | listed(Lookup)
 
 // What it means, once every station's count is given.
 pub spec fn Pool.share(self, counts: [Int]) -> ExactShare {
@@ -26,6 +29,7 @@ pub spec fn Member.share(self, counts: [Int]) -> ExactShare {
     } else {
       :nothing
     }
+    :listed(lookup) => lookup.share(counts)
   }
 }
 
@@ -68,6 +72,7 @@ pub fn Member.extent(self, spans: [Span]) -> Extent {
       some(false) => :nothing
       none => :sometimes(term.range(spans))
     }
+    :listed(lookup) => lookup.extent_within(spans)
   }
 }
 
@@ -93,5 +98,6 @@ fn Member.height(self, spans: [Span]) -> Height {
 
   match self {
     :tested(_, term) => term.height(spans)
+    :listed(lookup) => lookup.height
   }
 }

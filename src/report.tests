@@ -268,3 +268,66 @@ test "a quotient gets a remark just when it's certain to have no value" (seed: u
     }
   }
 }
+
+// Compares a plain number, on either side, with a known one that may have no value.
+fn plain_question(edit rng: random.Rng) -> Question {
+  plain = model.random_plain_amount(edit rng)
+  known = if rng.below(2) == 0 {
+    Amount.arithmetic(:halves(rng.below(24)), "-", :halves(4))
+  } else {
+    model.random_amount_of(edit rng, ["capacity"], ["+", "-", "*", "/"], 1)
+  }
+
+  sign = model.pick(edit rng, ["<", "<=", ">=", ">"])
+  if rng.below(2) == 0 { :comparing(plain, sign, known) } else { :comparing(known, sign, plain) }
+}
+
+test "a plain comparison with one possible answer is settled with no search" (seed: u64) {
+  var rng = random.new(seed)
+  for _ in 0..10 {
+    city = model.random_city(edit rng)
+    question = plain_question(edit rng)
+    stations = snapshot.read(model.city_file(city))
+    for here, outcome in outcomes_of(question.source(:where_needed), stations, effort: 0) {
+      answers = model.worlds(city).map(world => question.holds(city, world, here))
+      expect (outcome.verdict is :fired) == not answers.has(false)
+      expect (outcome.verdict is :quiet) == not answers.has(true)
+      expect question.deciders(city, here).all(station => named(outcome.verdict).has(station))
+    }
+  }
+}
+
+test "a plain number doesn't name a neighbor that's always left out or counted" (seed: u64) {
+  var rng = random.new(seed)
+  for _ in 0..10 {
+    city = model.random_city(edit rng)
+    amount = model.random_plain_amount(edit rng)
+    :among(_, _, _, filter) | :counting(_, some(filter)) = amount else continue
+    question = Question.comparing(amount, model.pick(edit rng, model.comparisons), :halves(2))
+    for verdict in verdicts(question, city) {
+      for station in named(verdict) {
+        passes = model.worlds(city).map(world => filter.holds(city, world, station))
+        expect passes.has(true) and (amount is :among(_, _, _, _) or passes.has(false))
+      }
+    }
+  }
+}
+
+test "a plain comparison is settled beside any number of offline stations with 100 docks" {
+  var city = List.filled(300, Dock { north: 1, east: 0, capacity: 100, bikes: none })
+  city.insert(0, Dock { north: 0, east: 0, capacity: 9, bikes: 0 })
+  stations = snapshot.read(model.city_file(city))
+  condition = each(
+    "sum(bikes * docks within 1km where capacity > 0) <= 300 * 2500",
+    "sum(100 / bikes within 1km where bikes > 0) <= 30000",
+    "count(stations within 1km where bikes > 50 and docks > 50) < 1",
+    "not min(bikes / docks within 1km where bikes > docks) <= 1",
+    "bikes + 4 >= sum(0 - bikes within 1km where docks < 9) or bikes > 0",
+    `sum(bikes within 1km where bikes <= docks of "s0") <= 2700`,
+  )
+  triggers = parser.parse(
+    "trigger yes at \"s0\" when {condition} trigger no at \"s0\" when not ({condition})",
+    stations,
+  )
+  expect run(triggers, stations, effort: 0).map(outcome => outcome.verdict) == [:fired, :quiet]
+}

@@ -57,3 +57,7 @@ test "an empty minimum is blamed on the station whose neighbors they are" {
   expect at_a("sum(min(bikes within 1km where capacity == 20) within 1km) < 1").gaps
     == [:none_pass(1)]
 }
+
+test "an offline neighbor that fails at every count is known to be left out" {
+  expect at_a("min(1 / 0 within 1km where bikes < 3 and docks < 3) < 1").gaps == [:none_pass(0)]
+}

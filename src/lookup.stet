@@ -1,0 +1,58 @@
+// A neighbor's share for each count that it could have. A range treats each mention of a count as a
+// separate unknown, but this ties the filter and the number to the same one.
+import ./formula { Formula, Span, Term, fits }
+import ./height { Height }
+import ./share { ExactShare, Extent, Share }
+
+// The most docks that a station may have for its shares to be listed.
+pub const max_docks = 100
+
+// The extent and the height are kept, since they're needed again and again.
+pub type Lookup {
+  pub readonly station: Size,
+  shares: List<Share>,
+  extent: Extent,
+  pub readonly height: Height,
+}
+  claim every share in @shares {
+    @extent.holds(share.exact()) and share.exact().is_under(@height)
+  }
+
+// The code panics at a count that isn't listed, so its share here doesn't matter.
+pub spec fn Lookup.share(self, counts: [Int]) -> ExactShare {
+  if @shares.get(counts.get(@station) else 0) is some(share) { share.exact() } else { :nothing }
+}
+
+// Whether the station passes, for each count from zero up. The filter may have no other unknown.
+pub fn passing(filter: Formula, station: Size, spans: [Span]) -> List<Bool> {
+  var exact = copy spans, passes = List<Bool>()
+  for count in 0..=spans[station].high {
+    exact[station] = Span { low: count, high: count }
+    passes.push(filter.estimate(exact) else panic("the station's count settles the filter"))
+  }
+
+  passes
+}
+
+// The term may have no unknown but the station's count.
+pub fn Lookup.new(term: Term, passes: [Bool], station: Size, spans: [Span]) -> Lookup {
+  var exact = copy spans, shares = List<Share>()
+  for count, does_pass in passes {
+    exact[station] = Span { low: count, high: count }
+    extent: Extent = if does_pass { :always(term.range(exact)) } else { :nothing }
+    shares.push(extent.known() else panic("the station's count settles the term"))
+  }
+
+  extent = Extent.of(shares)
+  Lookup { station, shares, extent, height: term.height(spans) }
+}
+
+pub fn Lookup.extent_within(self, spans: [Span]) -> Extent {
+  claim every counts: List<Int> {
+    if fits(counts, spans) { result.holds(@share(counts)) }
+  }
+
+  span = spans[@station]
+  possible = @shares[span.low..span.high + 1]
+  if possible.size == @shares.size { @extent } else { Extent.of(possible) }
+}
