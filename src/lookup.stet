@@ -56,3 +56,14 @@ pub fn Lookup.extent_within(self, spans: [Span]) -> Extent {
   possible = @shares[span.low..span.high + 1]
   if possible.size == @shares.size { @extent } else { Extent.of(possible) }
 }
+
+// A count for each of these that can happen: the station is left out, it gives no value, it gives
+// the least that it can, and it gives the greatest.
+pub fn Lookup.extreme_counts(self) -> List<Int> {
+  var extremes: List<Share> = [:nothing, :no_value]
+  if @extent is :sometimes(values) | :always(values) and values.ends() is some((low, high)) {
+    extremes.append([:number(low), :number(high)])
+  }
+
+  extremes.filter_map(share => @shares.find(share))
+}

@@ -2,6 +2,7 @@
 import random
 import ./model { Amount, Brackets, Dock, Question }
 import ./parser
+import ./verdict { Doubt }
 
 fn outcomes_of(
   condition: Str,
@@ -282,7 +283,7 @@ fn plain_question(edit rng: random.Rng) -> Question {
   if rng.below(2) == 0 { :comparing(plain, sign, known) } else { :comparing(known, sign, plain) }
 }
 
-test "a plain comparison with one possible answer is settled with no search" (seed: u64) {
+test "a plain comparison is decided with no search" (seed: u64) {
   var rng = random.new(seed)
   for _ in 0..10 {
     city = model.random_city(edit rng)
@@ -292,6 +293,7 @@ test "a plain comparison with one possible answer is settled with no search" (se
       answers = model.worlds(city).map(world => question.holds(city, world, here))
       expect (outcome.verdict is :fired) == not answers.has(false)
       expect (outcome.verdict is :quiet) == not answers.has(true)
+      expect outcome.verdict is not :uncertain(Doubt { gave_up: true, .. })
       expect question.deciders(city, here).all(station => named(outcome.verdict).has(station))
     }
   }
@@ -330,4 +332,21 @@ test "a plain comparison is settled beside any number of offline stations with 1
     stations,
   )
   expect run(triggers, stations, effort: 0).map(outcome => outcome.verdict) == [:fired, :quiet]
+}
+
+test "a filtered condition that's open beside many offline stations doesn't run out" {
+  var city = List.filled(200, Dock { north: 1, east: 0, capacity: 30, bikes: none })
+  city.insert(0, Dock { north: 0, east: 0, capacity: 9, bikes: none })
+  stations = snapshot.read(model.city_file(city))
+  condition = each(
+    "sum(bikes within 1km where bikes < 5) >= 800",
+    "min(bikes * docks within 1km where bikes > 3) > 224",
+    "count(stations within 1km where bikes == 7) >= 150"
+      + " and count(stations within 1km where bikes == 9) >= 50",
+    "count(stations within 1km where bikes != 7) <= 50"
+      + " and count(stations within 1km where bikes != 9) <= 150",
+    "bikes == 4 and count(stations within 1km where bikes == 7) >= 200",
+  )
+  triggers = parser.parse("trigger t at \"s0\" when {condition}", stations)
+  expect run(triggers, stations)[0].verdict is :uncertain(Doubt { gave_up: false, .. })
 }

@@ -1,6 +1,7 @@
 // Decides whether a formula is true for all of the possible counts, for none, or for some.
 import ./blame
 import ./formula { Formula, Span, fits }
+import ./probe
 
 pub type Verdict = fired | quiet | uncertain(Doubt)
 
@@ -88,6 +89,11 @@ fn examine(formula: Formula, spans: [Span], effort: Size) -> Verdict {
   if when_empty != when_full { return :uncertain(Doubt { stations, gave_up: false }) }
 
   var splits_left: Size = effort / stations.size
+  if probe.toward(not when_empty, formula, spans) is some(narrowed)
+      and search(formula, narrowed, when_empty, edit splits_left) is :exception {
+    return :uncertain(Doubt { stations, gave_up: false })
+  }
+
   match search(formula, spans, when_empty, edit splits_left) {
     :no_exception => certain(when_empty)
     :exception => :uncertain(Doubt { stations, gave_up: false })
