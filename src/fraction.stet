@@ -2,36 +2,81 @@
 import big { Integer }
 import ./ratio { Ratio }
 
-// Always in lowest terms, so `==` compares values.
-pub type Fraction { numerator: Integer, denominator: Integer }
-  claim @denominator.value() > 0
+// Always in lowest terms, and small if it can be, so `==` compares values.
+pub type Fraction { form: Form }
+  claim @form.bottom() > 0
+
+// Nearly all are small. Those need no memory of their own, and their products fit in an Int.
+type Form = small(i32, i32) | large(Frozen<Large>)
+type Large { numerator: Integer, denominator: Integer }
 
 pub spec fn Fraction.exact(self) -> Ratio {
   opaque
   ratio.of(@top(), @bottom())
 }
 
-spec fn Fraction.top(self) -> Int { @numerator.value() }
-spec fn Fraction.bottom(self) -> Int { @denominator.value() }
+spec fn Fraction.top(self) -> Int { @form.top() }
+spec fn Fraction.bottom(self) -> Int { @form.bottom() }
+
+spec fn Form.top(self) -> Int {
+  match self {
+    :small(top, _) => top
+    :large(number) => number.numerator.value()
+  }
+}
+
+spec fn Form.bottom(self) -> Int {
+  match self {
+    :small(_, bottom) => bottom
+    :large(number) => number.denominator.value()
+  }
+}
+
+// This and the next take a fraction that's already in lowest terms.
+fn of_ints(top: Int, bottom: Int) -> Fraction {
+  proved require bottom > 0
+  claim result.top() == top and result.bottom() == bottom
+
+  if i32.of(top) is some(small_top) and i32.of(bottom) is some(small_bottom) {
+    return Fraction { form: :small(small_top, small_bottom) }
+  }
+
+  large = Large { numerator: Integer.from_int(top), denominator: Integer.from_int(bottom) }
+  Fraction { form: :large(Frozen.of(large)) }
+}
+
+fn of_integers(take numerator: Integer, take denominator: Integer) -> Fraction {
+  proved require denominator.value() > 0
+  claim result.top() == numerator.value() and result.bottom() == denominator.value()
+
+  if numerator.to_int() is some(top) and denominator.to_int() is some(bottom) {
+    return of_ints(top, bottom)
+  }
+
+  Fraction { form: :large(Frozen.of(Large { numerator, denominator })) }
+}
 
 pub fn Fraction.whole(number: Int) -> Fraction {
   claim result.exact() == ratio.whole(number) by { ratio.is_its_own_fraction(ratio.whole(number)) }
 
-  Fraction { numerator: Integer.from_int(number), denominator: Integer.from_int(1) }
+  of_ints(number, 1)
 }
 
 pub fn Fraction.of_integer(number: Integer) -> Fraction {
   spec value = ratio.whole(number.value())
   claim result.exact() == value by { ratio.is_its_own_fraction(value) }
 
-  Fraction { numerator: number, denominator: Integer.from_int(1) }
+  of_integers(copy number, Integer.from_int(1))
 }
 
 // The numerator and the denominator.
 pub fn Fraction.parts(self) -> (Integer, Integer) {
   claim result.1.value() > 0 and @exact() == ratio.of(result.0.value(), result.1.value())
 
-  (@numerator, @denominator)
+  match @form {
+    :small(top, bottom) => (Integer.from_int(top), Integer.from_int(bottom))
+    :large(number) => (copy number.numerator, copy number.denominator)
+  }
 }
 
 // Reads digits with an optional fractional part, such as "12" or "0.25".
@@ -49,20 +94,23 @@ pub fn Fraction.read(text: Str) -> Fraction? {
 fn reduced(take numerator: Integer, take denominator: Integer) -> Fraction {
   proved require denominator.value() > 0
   claim result.exact() == ratio.of(numerator.value(), denominator.value()) by {
-    ratio.equal_fractions(
-      result.numerator.value(),
-      result.denominator.value(),
-      numerator.value(),
-      denominator.value(),
-    )
+    ratio.equal_fractions(result.top(), result.bottom(), numerator.value(), denominator.value())
   }
 
-  if denominator.to_int() == 1 { return Fraction { numerator, denominator } }
+  if denominator.to_int() == 1 { return of_integers(numerator, denominator) }
   common = numerator.magnitude.gcd(denominator.magnitude).to_integer()
-  Fraction {
-    numerator: exact_quotient(numerator, common),
-    denominator: exact_quotient(denominator, common),
+  of_integers(exact_quotient(numerator, common), exact_quotient(denominator, common))
+}
+
+fn reduced_ints(top: Int, bottom: Int) -> Fraction {
+  proved require bottom > 0
+  claim result.exact() == ratio.of(top, bottom) by {
+    ratio.equal_fractions(result.top(), result.bottom(), top, bottom)
   }
+
+  if bottom == 1 { return of_ints(top, 1) }
+  common = top.gcd(bottom)
+  of_ints(top / common, bottom / common)
 }
 
 // The library doesn't prove its gcd, so this checks that it really divides.
@@ -78,7 +126,10 @@ fn exact_quotient(number: Integer, divisor: Integer) -> Integer {
 pub fn Fraction.sign(self) -> Int {
   claim result == @exact().sign() by { ratio.sign_of_fraction(@top(), @bottom()) }
 
-  @numerator.sign()
+  match @form {
+    :small(top, _) => Int(top).sign()
+    :large(number) => number.numerator.sign()
+  }
 }
 
 pub fn Fraction.at_most(self, other: Fraction) -> Bool {
@@ -86,7 +137,9 @@ pub fn Fraction.at_most(self, other: Fraction) -> Bool {
     ratio.order_of_fractions(@top(), @bottom(), other.top(), other.bottom())
   }
 
-  @numerator.mul(other.denominator).compare(other.numerator.mul(@denominator)) <= 0
+  if @form is :small(a, b) and other.form is :small(c, d) { return Int(a) * d <= Int(c) * b }
+  ((a, b), (c, d)) = (@parts(), other.parts())
+  a.mul(d).compare(c.mul(b)) <= 0
 }
 
 pub fn Fraction.plus(self, other: Fraction) -> Fraction {
@@ -94,8 +147,12 @@ pub fn Fraction.plus(self, other: Fraction) -> Fraction {
     ratio.sum_of_fractions(@top(), @bottom(), other.top(), other.bottom())
   }
 
-  numerator = @numerator.mul(other.denominator).add(other.numerator.mul(@denominator))
-  reduced(numerator, @denominator.mul(other.denominator))
+  if @form is :small(a, b) and other.form is :small(c, d) {
+    return reduced_ints(Int(a) * d + Int(c) * b, Int(b) * d)
+  }
+
+  ((a, b), (c, d)) = (@parts(), other.parts())
+  reduced(a.mul(d).add(c.mul(b)), b.mul(d))
 }
 
 pub fn Fraction.times(self, other: Fraction) -> Fraction {
@@ -103,7 +160,12 @@ pub fn Fraction.times(self, other: Fraction) -> Fraction {
     ratio.product_of_fractions(@top(), @bottom(), other.top(), other.bottom())
   }
 
-  reduced(@numerator.mul(other.numerator), @denominator.mul(other.denominator))
+  if @form is :small(a, b) and other.form is :small(c, d) {
+    return reduced_ints(Int(a) * c, Int(b) * d)
+  }
+
+  ((a, b), (c, d)) = (@parts(), other.parts())
+  reduced(a.mul(c), b.mul(d))
 }
 
 // Returns none for zero.
@@ -112,10 +174,11 @@ pub fn Fraction.reciprocal(self) -> Fraction? {
   claim if result is some(inverse) { @exact().reciprocal() == inverse.exact() }
 
   proof ratio.reciprocal_of_fraction(@top(), @bottom())
-  match @sign() {
-    0 => none
-    1 => Fraction { numerator: @denominator, denominator: @numerator }
-    else => Fraction { numerator: @denominator.neg(), denominator: @numerator.neg() }
+  sign = @sign()
+  if sign == 0 { return none }
+  match @form {
+    :small(top, bottom) => of_ints(sign * bottom, sign * top)
+    :large(number) => of_integers(number.denominator.mul_int(sign), number.numerator.abs())
   }
 }
 
@@ -151,7 +214,7 @@ pub fn Fraction.common_multiple(self, other: Fraction) -> Fraction {
   inverse = other.reciprocal() else panic("it's positive")
   quotient = @times(inverse)
   spec (top, bottom) = (quotient.top(), quotient.bottom())
-  count = Fraction { numerator: quotient.denominator, denominator: Integer.from_int(1) }
+  count = of_integers(quotient.parts().1, Integer.from_int(1))
   proof ratio.is_its_own_fraction(ratio.whole(count.top()))
   prove every x: Ratio {
     if x.times(@exact()).is_whole() or x.times(other.exact()).is_whole() {

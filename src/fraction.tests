@@ -23,3 +23,23 @@ test "whole numbers act like Ints" (a: i16, b: i16) {
   expect Fraction.whole(a).lesser(Fraction.whole(b)) == Fraction.whole(min(a, b))
   expect Fraction.whole(a).greater(Fraction.whole(b)) == Fraction.whole(max(a, b))
 }
+
+// Numbers on both sides of the limits of an i32 and an Int.
+const edges: List<Text> = [
+  "1", "6", "2147483647", "2147483648", "4294967296", "9223372036854775807", "9223372036854775808",
+]
+
+test "a value has one form, however it's reached" {
+  fractions = edges.flat_map(top => edges.filter_map(bottom => {
+    number(top).times(try number(bottom).reciprocal())
+  }))
+
+  signed = fractions + fractions.map(x => x.negative())
+  for x in signed {
+    for y in signed {
+      expect x.plus(y).plus(y.negative()) == x
+      expect y.reciprocal()?.times(x.times(y)) == x
+      expect (x.at_most(y) and y.at_most(x)) == (x == y)
+    }
+  }
+}
