@@ -5,7 +5,7 @@ import ./height { Height }
 import ./share { ExactShare, Extent, Share }
 
 // The most docks that a station may have for its shares to be listed.
-pub const max_docks = 100
+const max_docks = 100
 
 // The extent and the height are kept, since they're needed again and again.
 pub type Lookup {
@@ -23,24 +23,27 @@ pub spec fn Lookup.share(self, counts: [Int]) -> ExactShare {
   if @shares.get(counts.get(@station) else 0) is some(share) { share.exact() } else { :nothing }
 }
 
-// Whether the station passes, for each count from zero up. The filter may have no other unknown.
-pub fn passing(filter: Formula, station: Size, spans: [Span]) -> List<Bool> {
+// Whether an offline station passes, for each count from zero up. Returns none if its count is
+// known, if it has too many docks, or if the filter turns on another unknown count.
+pub fn passing(filter: Formula, station: Size, spans: [Span]) -> List<Bool>? {
+  span = spans[station]
+  if span.low > 0 or span.high == 0 or span.high > max_docks { return none }
   var exact = copy spans, passes = List<Bool>()
-  for count in 0..=spans[station].high {
+  for count in 0..=span.high {
     exact[station] = Span { low: count, high: count }
-    passes.push(filter.estimate(exact) else panic("the station's count settles the filter"))
+    passes.push(try filter.estimate(exact))
   }
 
   passes
 }
 
-// The term may have no unknown but the station's count.
-pub fn Lookup.new(term: Term, passes: [Bool], station: Size, spans: [Span]) -> Lookup {
+// Returns none if the term turns on another unknown count, at a count that passes.
+pub fn Lookup.of(term: Term, passes: [Bool], station: Size, spans: [Span]) -> Lookup? {
   var exact = copy spans, shares = List<Share>()
   for count, does_pass in passes {
     exact[station] = Span { low: count, high: count }
     extent: Extent = if does_pass { :always(term.range(exact)) } else { :nothing }
-    shares.push(extent.known() else panic("the station's count settles the term"))
+    shares.push(try extent.known())
   }
 
   extent = Extent.of(shares)

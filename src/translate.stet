@@ -268,42 +268,15 @@ table operator_of(aggregate: Aggregate) -> Operator {
 fn Translator.member(edit self, number: Number, filter: Condition, neighbor: Size) -> Member? {
   formula = @condition(filter, neighbor)
   if formula.estimate(@spans) == false { return none }
-  if not can_be_listed(number, filter, neighbor, @snapshot) {
-    return :tested(formula, @number(number, neighbor).into_term())
-  }
-
   passes = lookup.passing(formula, neighbor, @spans)
-  if not passes.has(true) { return none }
+  if passes is some(at_each_count) and not at_each_count.has(true) { return none }
   term = @number(number, neighbor).into_term()
-  :listed(Lookup(term, passes, neighbor, @spans))
-}
-
-// Whether the neighbor's count is the only unknown, and has few enough values to try them all.
-fn can_be_listed(number: Number, filter: Condition, neighbor: Size, snapshot: Snapshot) -> Bool {
-  station = snapshot.stations[neighbor]
-  station.bikes is none
-    and station.capacity <= lookup.max_docks
-    and is_local(number, snapshot)
-    and is_local_condition(filter, snapshot)
-}
-
-// Whether it's sure to need no unknown count but that of the station that's being looked at.
-fn is_local(number: Number, snapshot: Snapshot) -> Bool {
-  match number {
-    :literal(_) | :reading(_, none) | :reading(:capacity, _) => true
-    :reading(_, some(station)) => snapshot.stations[station].bikes is not none
-    :negative(inner) | :reciprocal(inner) => is_local(inner, snapshot)
-    :sum(parts) | :product(parts) => parts.all(part => is_local(part, snapshot))
-    :nearby(_, _, _) | :filtered(_, _, _, _) => false
+  if passes is some(at_each_count)
+      and Lookup.of(term, at_each_count, neighbor, @spans) is some(shares) {
+    return :listed(shares)
   }
-}
 
-fn is_local_condition(condition: Condition, snapshot: Snapshot) -> Bool {
-  match condition {
-    :compared(left, _, right) => is_local(left, snapshot) and is_local(right, snapshot)
-    :negated(inner) => is_local_condition(inner, snapshot)
-    :all_of(parts) | :any_of(parts) => parts.all(part => is_local_condition(part, snapshot))
-  }
+  :tested(formula, term)
 }
 
 fn Translator.reciprocal(edit self, take divisor: Linear, here: Size) -> Linear {

@@ -61,3 +61,8 @@ test "an empty minimum is blamed on the station whose neighbors they are" {
 test "an offline neighbor that fails at every count is known to be left out" {
   expect at_a("min(1 / 0 within 1km where bikes < 3 and docks < 3) < 1").gaps == [:none_pass(0)]
 }
+
+test "a neighbor that fails at every count is left out, whatever else its number reads" {
+  number = each(`1 / 0 + bikes of "C"`, "1 / 0 + sum(bikes within 1km)")
+  expect at_a("min({number} within 1km where bikes < 3 and docks < 3) < 1").gaps == [:none_pass(0)]
+}
