@@ -4,10 +4,10 @@ part proofs/blame
 import ./algebra { add }
 import ./formula { Comparison, Formula, Span, Term, fits }
 import ./fraction { Fraction }
-import ./pool { Member, Pool }
+import ./pool { Member, Pool, next_member }
 import ./range { Operator, Range }
 import ./ratio { Ratio }
-import ./share { ExactShare, Extent }
+import ./share { ExactShare, Extent, join_all, joins_early }
 
 // Returns each station once, in the snapshot's order. The list is empty just when the formula's
 // estimate is settled.
@@ -193,10 +193,29 @@ fn in_pool(pool: Pool, context: Context, spans: [Span]) -> List<Size> {
 
   known = Extent.exactly(pool.known)
   var stations = List<Size>()
-  for member in pool.open {
+  for at, member in pool.open {
+    invariant are_unknown(stations, spans)
+    invariant every a: List<Int> {
+      every b: List<Int> {
+        if agree(a, b, stations, spans) { context.confuses_members(pool, at, a, b) }
+      }
+    }
+
+    spec before = stations
     with_known = known.join(pool.operator, member.extent(spans))
     if not context.ignores(pool.operator, with_known) {
       stations.append(in_member(member, context, spans))
+    }
+
+    prove every a: List<Int> {
+      every b: List<Int> {
+        if agree(a, b, stations, spans) { context.confuses_members(pool, at + 1, a, b) }
+      }
+    } by {
+      if agree(a, b, stations, spans) {
+        prove agree(a, b, before, spans)
+        one_more_member(context, pool, at, a, b)
+      }
     }
   }
 
@@ -205,6 +224,12 @@ fn in_pool(pool: Pool, context: Context, spans: [Span]) -> List<Size> {
 
 // Whether it makes no difference which of these shares some of the neighbors give.
 fn Context.ignores(self, operator: Operator, shares: Extent) -> Bool {
+  claim every x: ExactShare {
+    every y: ExactShare {
+      if result and shares.holds(x) and shares.holds(y) { @confuses_shares(operator, x, y) }
+    }
+  }
+
   match operator {
     :plus | :times => shares.total(operator).is_known()
     :lesser | :greater => match shares {

@@ -14,22 +14,36 @@ pub type Lookup {
   extent: Extent,
   pub readonly height: Height,
 }
-  claim every share in @shares {
-    @extent.holds(share.exact()) and share.exact().is_under(@height)
+  claim @extent.is_limited()
+  claim every listed in @shares {
+    @extent.holds(listed.exact()) and listed.exact().is_under(@height)
   }
 
 // The code panics at a count that isn't listed, so its share here doesn't matter.
 pub spec fn Lookup.share(self, counts: [Int]) -> ExactShare {
-  if @shares.get(counts.get(@station) else 0) is some(share) { share.exact() } else { :nothing }
+  if @shares.get(counts.get(@station) else 0) is some(listed) { listed.exact() } else { :nothing }
 }
 
 // Whether an offline station passes, for each count from zero up. Returns none if its count is
 // known, if it has too many docks, or if the filter turns on another unknown count.
 pub fn passing(filter: Formula, station: Size, spans: [Span]) -> List<Bool>? {
+  claim if result is some(passes) {
+    has_every_count(passes, station, spans) and every counts: List<Int> {
+      if fits(counts, spans) { passes[counts[station]] == filter.is_true(counts) }
+    }
+  }
+
   span = spans[station]
   if span.low > 0 or span.high == 0 or span.high > max_docks { return none }
   var exact = copy spans, passes = List<Bool>()
-  for count in 0..=span.high {
+  for count in 0..span.high + 1 {
+    invariant passes.size == count and differ_only_at(station, exact, spans)
+    invariant every counts: List<Int> {
+      if fits(counts, spans) and counts[station] < count {
+        passes[counts[station]] == filter.is_true(counts)
+      }
+    }
+
     exact[station] = Span { low: count, high: count }
     passes.push(try filter.estimate(exact))
   }
@@ -37,23 +51,51 @@ pub fn passing(filter: Formula, station: Size, spans: [Span]) -> List<Bool>? {
   passes
 }
 
+spec fn has_every_count(passes: [Bool], station: Size, spans: [Span]) -> Bool {
+  spans.get(station) is some(span) and span.low == 0 and passes.size == span.high + 1
+}
+
+spec fn differ_only_at(station: Size, a: [Span], b: [Span]) -> Bool {
+  a.size == b.size and every i, span in a { i == station or span == b[i] }
+}
+
 // Returns none if the term turns on another unknown count, at a count that passes.
 pub fn Lookup.of(term: Term, passes: [Bool], station: Size, spans: [Span]) -> Lookup? {
+  proved require has_every_count(passes, station, spans)
+  claim every counts: List<Int> {
+    if result is some(lookup) and fits(counts, spans) {
+      lookup.share(counts) == share.of(passes[counts[station]], term.value(counts))
+    }
+  }
+
+  height = term.height(spans)
   var exact = copy spans, shares = List<Share>()
   for count, does_pass in passes {
+    invariant shares.size == count and differ_only_at(station, exact, spans)
+    invariant every listed in shares { listed.exact().is_under(height) }
+    invariant every counts: List<Int> {
+      if fits(counts, spans) and counts[station] < count {
+        shares[counts[station]].exact() == share.of(passes[counts[station]], term.value(counts))
+      }
+    }
+
     exact[station] = Span { low: count, high: count }
     extent: Extent = if does_pass { :always(term.range(exact)) } else { :nothing }
+    spec some_counts = exact.map(span => span.low)
+    prove fits(some_counts, exact) and fits(some_counts, spans)
     shares.push(try extent.known())
   }
 
   extent = Extent.of(shares)
-  Lookup { station, shares, extent, height: term.height(spans) }
+  Lookup { station, shares, extent, height }
 }
 
 pub fn Lookup.extent_within(self, spans: [Span]) -> Extent {
   claim every counts: List<Int> {
     if fits(counts, spans) { result.holds(@share(counts)) }
   }
+
+  claim result.is_limited()
 
   span = spans[@station]
   possible = @shares[span.low..span.high + 1]
@@ -68,5 +110,5 @@ pub fn Lookup.extreme_counts(self) -> List<Int> {
     extremes.append([:number(low), :number(high)])
   }
 
-  extremes.filter_map(share => @shares.find(share))
+  extremes.filter_map(extreme => @shares.find(extreme))
 }

@@ -22,13 +22,26 @@ pub spec fn Pool.share(self, counts: [Int]) -> ExactShare {
   share.join_all(@operator, @known.exact(), @open.map(member => member.share(counts)))
 }
 
+pub spec fn Pool.shares_before(self, end: Int, counts: [Int]) -> [ExactShare] {
+  @open[..end.clamp(0, @open.size)].map(member => member.share(counts))
+}
+
+// The share of the known neighbors and of the first few others.
+pub spec fn Pool.share_before(self, end: Int, counts: [Int]) -> ExactShare {
+  share.join_all(@operator, @known.exact(), @shares_before(end, counts))
+}
+
+pub proof fn next_member(pool: Pool, at: Int, counts: [Int]) {
+  require 0 <= at < pool.open.size
+  claim pool.share_before(at + 1, counts)
+    == pool.share_before(at, counts).join(pool.operator, pool.open[at].share(counts))
+
+  prove pool.shares_before(at + 1, counts)[..at] == pool.shares_before(at, counts)
+}
+
 pub spec fn Member.share(self, counts: [Int]) -> ExactShare {
   match self {
-    :tested(filter, term) => if filter.is_true(counts) {
-      :given(term.value(counts))
-    } else {
-      :nothing
-    }
+    :tested(filter, term) => share.of(filter.is_true(counts), term.value(counts))
     :listed(lookup) => lookup.share(counts)
   }
 }
@@ -42,10 +55,13 @@ pub fn Pool.add(edit self, take member: Member, spans: [Span]) {
     if fits(counts, spans) {
       @share(counts) == (old self).share(counts).join(@operator, member.share(counts))
     }
+  } by {
+    before = (old self).shares_before((old self).open.size, counts)
+    share.joins_early(@operator, (old self).known.exact(), before, member.share(counts))
   }
 
-  if member.extent(spans).known() is some(share) {
-    @known = @known.join(@operator, share)
+  if member.extent(spans).known() is some(given) {
+    @known = @known.join(@operator, given)
   } else {
     @open.push(member)
   }
@@ -56,8 +72,23 @@ pub fn Pool.extent(self, spans: [Span]) -> Extent {
     if fits(counts, spans) { result.holds(@share(counts)) }
   }
 
+  claim result.is_limited()
+
   var extent = Extent.exactly(@known)
-  for member in @open { extent = extent.join(@operator, member.extent(spans)) }
+  for at, member in @open {
+    invariant extent.is_limited()
+    invariant every counts: List<Int> {
+      if fits(counts, spans) { extent.holds(@share_before(at, counts)) }
+    }
+
+    extent = extent.join(@operator, member.extent(spans))
+    prove every counts: List<Int> {
+      if fits(counts, spans) { extent.holds(@share_before(at + 1, counts)) }
+    } by {
+      next_member(self, at, counts)
+    }
+  }
+
   extent
 }
 
@@ -65,6 +96,8 @@ pub fn Member.extent(self, spans: [Span]) -> Extent {
   claim every counts: List<Int> {
     if fits(counts, spans) { result.holds(@share(counts)) }
   }
+
+  claim result.is_limited()
 
   match self {
     :tested(filter, term) => match filter.estimate(spans) {
@@ -83,9 +116,19 @@ pub fn Pool.height(self, spans: [Span]) -> Height {
 
   // If none passes, the total is 0 or 1, or has no value.
   var height = Height.up_to(1).union(@known.height())
-  for member in @open {
+  for at, member in @open {
+    invariant height.covers(ratio.whole(0)) and height.covers(ratio.whole(1))
+    invariant every counts: List<Int> {
+      if fits(counts, spans) { @share_before(at, counts).is_under(height) }
+    }
+
     next = member.height(spans)
     height = height.combine(@operator, next).union(height).union(next)
+    prove every counts: List<Int> {
+      if fits(counts, spans) { @share_before(at + 1, counts).is_under(height) }
+    } by {
+      next_member(self, at, counts)
+    }
   }
 
   height

@@ -38,10 +38,16 @@ fn candidates(lookups: [read Lookup], greatest_first: Bool) -> Candidates {
 }
 
 fn narrow(answer: Bool, formula: Formula, spans: [Span], choices: Candidates) -> List<Span>? {
+  claim if result is some(narrowed) { lie_within(narrowed, spans) }
+
   var narrowed = copy spans
   for station, counts in choices {
+    invariant lie_within(narrowed, spans)
+
     var estimate: Bool? = not answer
     for count in counts {
+      invariant lie_within(narrowed, spans)
+
       if not (spans[station].low <= count <= spans[station].high) { continue }
       narrowed[station] = Span { low: count, high: count }
       estimate = formula.estimate(narrowed)
@@ -54,6 +60,11 @@ fn narrow(answer: Bool, formula: Formula, spans: [Span], choices: Candidates) ->
   }
 
   narrowed
+}
+
+spec fn lie_within(inner: [Span], outer: [Span]) -> Bool {
+  inner.size == outer.size
+    and every i, span in inner { outer[i].low <= span.low and span.high <= outer[i].high }
 }
 
 fn in_formula(formula: Formula) -> List<read Lookup> {

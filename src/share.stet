@@ -19,6 +19,11 @@ pub spec fn Share.exact(self) -> ExactShare {
   }
 }
 
+// One neighbor's share.
+pub spec fn of(passes: Bool, value: Ratio?) -> ExactShare {
+  if passes { :given(value) } else { :nothing }
+}
+
 // The share of two groups of neighbors together.
 pub spec fn ExactShare.join(self, operator: Operator, other: ExactShare) -> ExactShare {
   :given(x) = self else return other
@@ -34,6 +39,33 @@ pub spec fn join_all(operator: Operator, first: ExactShare, rest: [ExactShare]) 
 // The number, if this is the share of all the neighbors.
 pub spec fn ExactShare.total(self, operator: Operator) -> Ratio? {
   if self is :given(value) { value } else { fold(operator, []) }
+}
+
+pub proof fn join_swaps(operator: Operator, x: ExactShare, y: ExactShare, z: ExactShare) {
+  claim x.join(operator, y).join(operator, z) == x.join(operator, z).join(operator, y)
+
+  if y is :given(b) and z is :given(c) {
+    algebra.commutes(operator, b, c)
+    if x is :given(a) { algebra.swaps(operator, a, b, c) }
+  }
+}
+
+// A share can be joined before the rest or after them.
+pub proof fn joins_early(
+  operator: Operator,
+  first: ExactShare,
+  rest: [ExactShare],
+  next: ExactShare,
+) {
+  decreases rest.size
+  claim join_all(operator, first.join(operator, next), rest)
+    == join_all(operator, first, rest).join(operator, next)
+
+  if rest.last() is some(last) {
+    earlier = rest[..rest.size - 1]
+    joins_early(operator, first, earlier, next)
+    join_swaps(operator, join_all(operator, first, earlier), next, last)
+  }
 }
 
 pub fn Share.join(self, operator: Operator, other: Share) -> Share {
@@ -65,6 +97,10 @@ pub spec fn Extent.holds(self, share: ExactShare) -> Bool {
     :sometimes(values) => if share is :given(value) { values.holds(value) } else { true }
     :always(values) => share is :given(value) and values.holds(value)
   }
+}
+
+pub spec fn Extent.is_limited(self) -> Bool {
+  self is not :sometimes(:anything) | :always(:anything)
 }
 
 pub fn Extent.exactly(share: Share) -> Extent {
@@ -132,9 +168,15 @@ table when_none_passes(operator: Operator) -> Range {
 // The narrowest extent that holds them all.
 pub fn Extent.of(shares: [Share]) -> Extent {
   claim every share in shares { result.holds(share.exact()) }
+  claim result.is_limited()
 
   var values: Range? = none
-  for share in shares {
+  for at, share in shares {
+    invariant values is not some(:anything)
+    invariant every earlier in shares[..at] {
+      if earlier.exact() is :given(value) { values is some(so_far) and so_far.holds(value) }
+    }
+
     :always(next) = Extent.exactly(share) else continue
     values = if values is some(before) { before.union(next) } else { next }
   }

@@ -1,6 +1,6 @@
 // Turns a condition into a formula at one station, by filling in all that the snapshot knows.
 import ./algebra
-import ./formula { Comparison, Formula, Span, are_opposite }
+import ./formula { Comparison, Formula, Span, are_opposite, fits }
 import ./linear { Linear }
 import ./lookup { Lookup }
 import ./meaning
@@ -8,6 +8,7 @@ import ./pool { Member, Pool }
 import ./range { Operator }
 import ./ratio { Ratio }
 import ./settled
+import ./share { ExactShare }
 import ./snapshot { Snapshot }
 import ./syntax { Aggregate, Condition, Number, Reading }
 
@@ -244,10 +245,30 @@ fn Translator.filtered(
   filter: Condition,
   here: Size,
 ) -> Linear {
+  claim identical(@snapshot, old @snapshot)
+  claim is_worth(result, :filtered(aggregate, number, meters, filter), here, @snapshot)
+
   neighbors = @snapshot.neighbors(here, meters)
-  var pool = Pool { operator: operator_of(aggregate) }
-  for neighbor in neighbors {
+  operator = operator_of(aggregate)
+  var pool = Pool { operator }
+  for at, neighbor in neighbors {
+    invariant identical(@snapshot, old @snapshot) and pool.operator == operator
+    invariant every counts: List<Int> {
+      if @snapshot.allows(counts) {
+        pool.share(counts) == pooled(operator, number, filter, neighbors[..at], @snapshot, counts)
+      }
+    }
+
     if @member(number, filter, neighbor) is some(member) { pool.add(member, @spans) }
+    prove every counts: List<Int> {
+      if @snapshot.allows(counts) {
+        pool.share(counts)
+          == pooled(operator, number, filter, neighbors[..at + 1], @snapshot, counts)
+      }
+    } by {
+      prove fits(counts, @spans)
+      next_neighbor(operator, number, filter, neighbors, at, @snapshot, counts)
+    }
   }
 
   if pool.is_empty() and aggregate is not :sum {
@@ -255,6 +276,55 @@ fn Translator.filtered(
   }
 
   linear.filtered(pool)
+}
+
+// The share of those of the stations that pass the filter.
+spec fn pooled(
+  operator: Operator,
+  number: Number,
+  filter: Condition,
+  stations: [Size],
+  snapshot: Snapshot,
+  counts: [Int],
+) -> ExactShare {
+  values = meaning.values_where(number, filter, stations, snapshot, counts)
+  share.of(values.size > 0, algebra.fold(operator, values))
+}
+
+spec fn share_at(
+  number: Number,
+  filter: Condition,
+  station: Size,
+  snapshot: Snapshot,
+  counts: [Int],
+) -> ExactShare {
+  share.of(
+    meaning.holds(filter, station, snapshot, counts),
+    meaning.value(number, station, snapshot, counts),
+  )
+}
+
+proof fn next_neighbor(
+  operator: Operator,
+  number: Number,
+  filter: Condition,
+  stations: [Size],
+  at: Int,
+  snapshot: Snapshot,
+  counts: [Int],
+) {
+  require 0 <= at < stations.size
+  claim pooled(operator, number, filter, stations[..at + 1], snapshot, counts)
+    == pooled(operator, number, filter, stations[..at], snapshot, counts)
+      .join(operator, share_at(number, filter, stations[at], snapshot, counts))
+
+  prove stations[..at + 1][..at] == stations[..at]
+
+  algebra.fold_one_more(
+    operator,
+    meaning.values_where(number, filter, stations[..at], snapshot, counts),
+    meaning.value(number, stations[at], snapshot, counts),
+  )
 }
 
 table operator_of(aggregate: Aggregate) -> Operator {
@@ -266,6 +336,16 @@ table operator_of(aggregate: Aggregate) -> Operator {
 // Returns none if the known counts leave the neighbor out. The number then isn't translated, so it
 // notes no gaps.
 fn Translator.member(edit self, number: Number, filter: Condition, neighbor: Size) -> Member? {
+  claim identical(@snapshot, old @snapshot)
+  claim every counts: List<Int> {
+    if @snapshot.allows(counts) {
+      share_at(number, filter, neighbor, @snapshot, counts)
+        == if result is some(member) { member.share(counts) } else { :nothing }
+    }
+  } by {
+    prove if @snapshot.allows(counts) { fits(counts, @spans) }
+  }
+
   formula = @condition(filter, neighbor)
   if formula.estimate(@spans) == false { return none }
   passes = lookup.passing(formula, neighbor, @spans)

@@ -117,3 +117,81 @@ proof fn divides_through(x: Ratio?, factor: Ratio, rest: Ratio?) {
   algebra.distributes(x, algebra.multiply(rest, factor.reciprocal()), factor)
   algebra.associates(:times, rest, factor.reciprocal(), factor)
 }
+
+// Whether one share can stand in for the other in a filtered number, whatever it's joined with.
+spec fn Context.confuses_shares(self, operator: Operator, x: ExactShare, y: ExactShare) -> Bool {
+  match operator {
+    :plus | :times => x.total(operator) == y.total(operator)
+    :lesser | :greater =>
+      (x is :nothing) == (y is :nothing) and @confuses(x.total(operator), y.total(operator))
+  }
+}
+
+// The same, for what the known neighbors and the first few others give at two lists of counts.
+spec fn Context.confuses_members(self, pool: Pool, end: Int, a: [Int], b: [Int]) -> Bool {
+  @confuses_shares(pool.operator, pool.share_before(end, a), pool.share_before(end, b))
+}
+
+proof fn through_join(
+  context: Context,
+  operator: Operator,
+  x: ExactShare,
+  y: ExactShare,
+  z: ExactShare,
+) {
+  require context.confuses_shares(operator, x, y)
+  claim context.confuses_shares(operator, x.join(operator, z), y.join(operator, z))
+
+  if z is :given(value) {
+    algebra.zero_and_one(value)
+    if operator is :lesser | :greater {
+      through_extreme(context, operator, x.total(operator), y.total(operator), value)
+    }
+  }
+}
+
+proof fn through_join_all(
+  context: Context,
+  operator: Operator,
+  x: ExactShare,
+  y: ExactShare,
+  rest: [ExactShare],
+) {
+  require context.confuses_shares(operator, x, y)
+  decreases rest.size
+  claim context.confuses_shares(operator, join_all(operator, x, rest), join_all(operator, y, rest))
+
+  if rest.last() is some(last) {
+    earlier = rest[..rest.size - 1]
+    through_join_all(context, operator, x, y, earlier)
+    through_join(
+      context,
+      operator,
+      join_all(operator, x, earlier),
+      join_all(operator, y, earlier),
+      last,
+    )
+  }
+}
+
+// The counts can be changed in the earlier neighbors, and then in the next one. What matters about
+// that one is its share together with the known neighbors'.
+proof fn one_more_member(context: Context, pool: Pool, at: Int, a: [Int], b: [Int]) {
+  require 0 <= at < pool.open.size, context.confuses_members(pool, at, a, b)
+  require context.confuses_shares(
+    pool.operator,
+    pool.known.exact().join(pool.operator, pool.open[at].share(a)),
+    pool.known.exact().join(pool.operator, pool.open[at].share(b)),
+  )
+  claim context.confuses_members(pool, at + 1, a, b)
+
+  (operator, known) = (pool.operator, pool.known.exact())
+  (x, y) = (pool.open[at].share(a), pool.open[at].share(b))
+  earlier = pool.shares_before(at, b)
+  next_member(pool, at, a)
+  next_member(pool, at, b)
+  through_join(context, operator, pool.share_before(at, a), pool.share_before(at, b), x)
+  through_join_all(context, operator, known.join(operator, x), known.join(operator, y), earlier)
+  joins_early(operator, known, earlier, x)
+  joins_early(operator, known, earlier, y)
+}
