@@ -70,6 +70,14 @@ pub proof fn fold_one_more(operator: Operator, values: [Ratio?], next: Ratio?) {
   }
 }
 
+pub proof fn fold_has_value(operator: Operator, values: [Ratio?]) {
+  require every value in values { value is not none }
+  decreases values.size
+  claim (fold(operator, values) is not none) == (values.size > 0 or operator is :plus | :times)
+
+  if values.size > 1 { fold_has_value(operator, values[..values.size - 1]) }
+}
+
 pub proof fn fold_in_two(operator: Operator, front: [Ratio?], back: [Ratio?]) {
   require operator is :plus | :times or (front.size > 0 and back.size > 0)
   decreases back.size

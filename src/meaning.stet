@@ -93,6 +93,13 @@ pub spec fn values_where(
   snapshot: Snapshot,
   counts: [Int],
 ) -> [Ratio?] {
+  claim (result.size > 0) == any station in stations { holds(filter, station, snapshot, counts) }
+  claim every given in result {
+    any station in stations {
+      holds(filter, station, snapshot, counts) and given == value(number, station, snapshot, counts)
+    }
+  }
+
   last = stations.last() else return []
   earlier = values_where(number, filter, stations[..stations.size - 1], snapshot, counts)
   if holds(filter, last, snapshot, counts) {

@@ -1,8 +1,9 @@
 // The rules in NOTES.md, for a condition as the dispatcher wrote it. `report.run` is proved to keep
 // them in every outcome. None of this is built.
+import ./algebra
 import ./formula { Comparison }
 import ./fraction { Fraction }
-import ./meaning { holds }
+import ./meaning { holds, value }
 import ./settled { is_settled }
 import ./snapshot { Snapshot }
 import ./syntax { Aggregate, Condition, Number, Reading }
@@ -98,4 +99,33 @@ pub proof fn a_limit_is_never_blocked(
       snapshot,
     )
   }
+}
+
+// Rule 7, from the dispatcher's side: whatever the number comes to at a neighbor that's left out,
+// only one that passes can leave a filtered number without a value.
+pub proof fn only_those_that_pass_can_spoil(
+  aggregate: Aggregate,
+  number: Number,
+  meters: F64,
+  filter: Condition,
+  here: Size,
+  snapshot: Snapshot,
+  counts: [Int],
+) {
+  neighbors = snapshot.in_reach(here, meters)
+
+  require every neighbor in neighbors {
+    if holds(filter, neighbor, snapshot, counts) {
+      value(number, neighbor, snapshot, counts) is not none
+    }
+  }
+
+  claim (value(:filtered(aggregate, number, meters, filter), here, snapshot, counts) is not none)
+    == (aggregate is :sum
+      or any neighbor in neighbors { holds(filter, neighbor, snapshot, counts) })
+
+  algebra.fold_has_value(
+    meaning.operator_of(aggregate),
+    meaning.values_where(number, filter, neighbors, snapshot, counts),
+  )
 }
