@@ -315,6 +315,25 @@ test "a plain number doesn't name a neighbor that's always left out or counted" 
   }
 }
 
+test "a plain minimum or maximum says just when no neighbor can pass" (seed: u64) {
+  var rng = random.new(seed)
+  for _ in 0..10 {
+    city = model.random_city(edit rng)
+    :among(name, amount, meters, filter) = model.random_plain_amount(edit rng) else continue
+    number = Amount.among(name, amount, meters, filter)
+    source = Question.comparing(number, "<", :halves(2)).source(:where_needed)
+    any_in_reach = Question.comparing(:counting(meters, none), ">", :halves(0))
+    any_passes = Question.comparing(:counting(meters, filter), ">", :halves(0))
+    worlds = model.worlds(city)
+    for here, outcome in outcomes_of(source, snapshot.read(model.city_file(city))) {
+      has_neighbors = any_in_reach.holds(city, worlds[0], here)
+      is_empty = name != "sum" and not worlds.any(world => any_passes.holds(city, world, here))
+      expect outcome.gaps.has(:none_pass(here)) == (is_empty and has_neighbors)
+      expect outcome.gaps.has(:no_neighbors(here)) == (is_empty and not has_neighbors)
+    }
+  }
+}
+
 test "a plain comparison is settled beside any number of offline stations with 100 docks" {
   var city = List.filled(300, Dock { north: 1, east: 0, capacity: 100, bikes: none })
   city.insert(0, Dock { north: 0, east: 0, capacity: 9, bikes: 0 })
