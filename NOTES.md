@@ -38,9 +38,6 @@ None.
 - A condition that's nested about 200 levels deep is refused, so that it can't overflow the stack.
 - A run has no time limit.
 - `count`, `stations` and `where` aren't reserved, so a trigger may have one as its name.
-- A plain number doesn't get a neighbor named that's left out whatever it holds, or that a `count`
-  always counts.
-- A filtered minimum or maximum says `no neighbors of "Hub" pass the filter` if some are in reach
-  and the known counts show that none passes.
-- In `sum(X within 500m where C)`, X makes no remark at a neighbor that the known counts leave out.
-  C makes remarks as any condition does.
+- For remarks, the known counts leave out an offline neighbor that fails the filter at each of its
+  own counts. If it has over 100 docks, or the filter turns on another offline station, that may go
+  unnoticed. X may then make a remark there, and the line may not say that no neighbors pass.

@@ -47,6 +47,7 @@ don't matter, and `#` begins a comment. For a quote inside a station's name, wri
 | `bikes of "Old Mill"` | The same, of a named station |
 | `sum(X within 500m)`, `min(…)`, `max(…)` | X, worked out at each *other* station that's at most that far away in a straight line. The unit is `m` or `km`. |
 | `count(stations within 500m)` | How many of those neighbors there are |
+| `sum(X within 500m where C)`, and the same for `min`, `max` and `count` | The same, over only the neighbors that pass the condition C |
 | `( )`, then `-X`, then `*` `/`, then `+` `-` | Arithmetic, from the tightest binding to the loosest |
 | `<` `<=` `==` `!=` `>=` `>` | Comparisons, which can't be chained |
 | `not`, then `and`, then `or` | Logic, which binds more loosely still |
@@ -56,6 +57,39 @@ by zero, or anything that's worked out from one of those. **Every comparison wit
 false**, so `not` of it is true. The result's line says when the known counts show that this
 happened. So `bikes / sum(bikes within 1km) > 0.5` is quiet at an empty station, even if the sum may
 be zero.
+
+## Filters
+
+    # At least three open neighbors are nearly empty.
+    trigger low-area at every station
+      when count(stations within 500m where capacity > 0 and bikes <= 2) >= 3
+
+    # The spare bikes at well-stocked neighbors.
+    trigger spare at every station when sum(bikes - 10 within 500m where bikes > 10) >= 8
+
+C is any condition, and runs to the closing bracket. Like X, it's worked out at each neighbor, and may
+name stations or hold other sums and counts. A neighbor that's left out adds nothing, not even a
+missing value, so a closed station can't spoil `min(bikes / capacity within 500m where capacity > 0)`.
+X makes no remark at a neighbor that the known counts leave out, but C makes remarks as any condition
+does.
+
+If no neighbor passes, a count or a sum is 0, and a minimum or a maximum has no value. When some are
+in reach and the known counts show that, the line says `no neighbors of "Hub" pass the filter`.
+
+An offline neighbor passes or fails by its count, which is the same in C, in X and in the rest of the
+trigger. With 12 docks, it adds 0, 10, 11 or 12 to `sum(bikes within 500m where bikes >= 10)`.
+
+A filtered number is **plain** if X and C read no station but the neighbor itself, and no offline
+neighbor has more than 100 docks.
+
+- Compare a plain number with a known one by `<`, `<=`, `>=` or `>`. If every possible count gives the
+  same answer, the result is fired or quiet, however many stations are offline. So is an `and`, an
+  `or` or a `not` that such comparisons settle.
+- A plain number doesn't get a neighbor named if that neighbor is left out whatever it holds, or is
+  always counted by a `count`.
+- Any other filtered comparison may be left to the search that's described below, and run out of
+  combinations. That includes `==` and `!=`, a comparison of two unknown numbers, and an `and` whose
+  parts are each possible but can't hold together.
 
 ## When an unknown count appears twice
 An offline station has one count, however often it's mentioned. So `bikes + docks == capacity` and
@@ -68,11 +102,13 @@ result is uncertain and adds "too many combinations to try them all".
 
 An uncertain result names every station whose count could change the answer. It leaves out those in
 a part that's already settled, and those too small to affect the comparison of a minimum or a
-maximum. In a more tangled condition, it may also name an offline station that makes no difference.
+maximum. With a filter, or in a more tangled condition, it may also name an offline station that
+makes no difference.
 
 ## What's proved, and what's tested
 The proofs begin once both files have been read. src/meaning.stet defines what a condition means, and
-src/rules.stet states the rules in those terms. For every condition and snapshot, it's proved that:
+src/rules.stet states the rules in those terms. For every snapshot and condition, with or without
+filters, it's proved that:
 
 - Each trigger gets one result at each of its stations, in order.
 - It fires only if the condition is true for every count from zero to each offline station's
@@ -81,14 +117,16 @@ src/rules.stet states the rules in those terms. For every condition and snapshot
   there were too many combinations.
 - If it's uncertain at a station, then so is its negation, with the same stations named.
 - An uncertain result names only offline stations, and leaves out none that matters: once they're
-  counted, no other station can change the answer.
+  counted, no other station can change the answer, even by passing or failing a filter.
+- A filtered number is worked out from just the neighbors that pass. If X has a value at each of
+  those, then so does the number, unless it's a minimum or a maximum and none passes.
 - A comparison by `<`, `<=`, `>=` or `>` that has the same answer for every count is never
-  uncertain, however many stations are offline, provided that each station pushes it the same way
-  wherever it's mentioned. That covers sums, differences, minimums and maximums, and products and
-  quotients of numbers that can't be negative, as long as each number is sure to have a value. On
-  the same terms, `==` and `!=` are covered where one side always stays below the other, or always
-  equals it. So is an `and`, an `or` or a `not` that such comparisons settle. src/settled.stet has
-  the exact terms.
+  uncertain, however many stations are offline, provided that it has no filter, and that each station
+  pushes it the same way wherever it's mentioned. That covers sums, differences, minimums and
+  maximums, and products and quotients of numbers that can't be negative, as long as each number is
+  sure to have a value. On the same terms, `==` and `!=` are covered where one side always stays
+  below the other, or always equals it. So is an `and`, an `or` or a `not` that such comparisons
+  settle. src/settled.stet has the exact terms.
 - If the reading of either file reports a mistake, no result is printed. Otherwise a run that
   succeeds prints the table of those results, and nothing else.
 
@@ -97,22 +135,29 @@ least one station is checked on every call.
 
 These are only tested, mostly by comparing random triggers with a model that tries every count:
 
-- Reading the two files, including the order in which operators bind, finding the mistakes and
-  giving their lines.
+- Reading the two files, including the order in which operators bind, reading a count as a sum of
+  ones, finding the mistakes and giving their lines.
 - The distance between two places. The proofs take that as given.
 - The wording of the table, including the remarks on numbers with no value.
 - That offline stations don't block a settled comparison with a negative factor, with a divisor that
   may be zero, or with counts that cancel.
+- That offline neighbors never block a comparison of a plain number that has only one possible
+  answer. Those tests turn the search off.
 - How far the search gets before it says that there were too many combinations. The proofs allow it
   to say that of any condition that isn't settled in the way described above.
 - That a result doesn't name more stations than it should.
 
-One kind of comparison is left to the search even if no count appears twice, so it can run out of
-combinations beside four or more offline stations. It's certain only because counts are whole, so
-that some values can't be reached. Examples are `2 * sum(bikes within 1km) == 41`, and a limit on a
-quotient that turns on just how close to zero its divisor can come.
+Apart from filters, one kind of comparison is left to the search even if no count appears twice, so
+it can run out of combinations beside four or more offline stations. It's certain only because counts
+are whole, so that some values can't be reached. Examples are `2 * sum(bikes within 1km) == 41`, and
+a limit on a quotient that turns on just how close to zero its divisor can come.
 
 With 2,000 stations, a tenth of them offline, a trigger at every station takes under a second for a
 radius of 1 km, and about 7 seconds if the radius covers the city. Each search that runs out adds
 about a tenth of a second, and an aggregate inside another multiplies the work by the number of
 neighbors. Either can add up to a minute or more, and nothing is printed until the run is done.
+
+A plain filtered trigger on those 2,000 stations, with a radius of 1 km, takes under a second if each
+has 60 neighbors with up to 40 docks, and from half a second to 4 seconds with 250 neighbors of up to
+100 docks. Its time grows with the docks of the offline stations in reach. If every station has 100
+docks and is in reach of all the others, it takes from 5 seconds to over half a minute.

@@ -58,7 +58,8 @@ pub spec fn extremes_give(answer: Bool, comparison: Comparison, from: Sides, to:
 }
 
 // Whether every count that the number mentions pushes it up, or leaves it alone, on the way from
-// one list of counts to the other. No factor may be negative, and no divisor may reach zero.
+// one list of counts to the other. No factor may be negative, no divisor may reach zero, and there
+// may be no filter.
 pub spec fn rises(number: Number, here: Size, snapshot: Snapshot, from: [Int], to: [Int]) -> Bool {
   match number {
     :literal(_) | :reading(:capacity, _) => true
