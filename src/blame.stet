@@ -194,7 +194,6 @@ fn in_pool(pool: Pool, context: Context, spans: [Span]) -> List<Size> {
   known = Extent.exactly(pool.known)
   var stations = List<Size>()
   for at, member in pool.open {
-    invariant are_unknown(stations, spans)
     invariant every a: List<Int> {
       every b: List<Int> {
         if agree(a, b, stations, spans) { context.confuses_members(pool, at, a, b) }

@@ -57,14 +57,13 @@ fn of_integers(take numerator: Integer, take denominator: Integer) -> Fraction {
 }
 
 pub fn Fraction.whole(number: Int) -> Fraction {
-  claim result.exact() == ratio.whole(number) by { ratio.is_its_own_fraction(ratio.whole(number)) }
+  claim result.exact() == ratio.whole(number)
 
   of_ints(number, 1)
 }
 
 pub fn Fraction.of_integer(number: Integer) -> Fraction {
-  spec value = ratio.whole(number.value())
-  claim result.exact() == value by { ratio.is_its_own_fraction(value) }
+  claim result.exact() == ratio.whole(number.value())
 
   of_integers(copy number, Integer.from_int(1))
 }

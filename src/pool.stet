@@ -35,8 +35,6 @@ pub proof fn next_member(pool: Pool, at: Int, counts: [Int]) {
   require 0 <= at < pool.open.size
   claim pool.share_before(at + 1, counts)
     == pool.share_before(at, counts).join(pool.operator, pool.open[at].share(counts))
-
-  prove pool.shares_before(at + 1, counts)[..at] == pool.shares_before(at, counts)
 }
 
 pub spec fn Member.share(self, counts: [Int]) -> ExactShare {
@@ -82,11 +80,6 @@ pub fn Pool.extent(self, spans: [Span]) -> Extent {
     }
 
     extent = extent.join(@operator, member.extent(spans))
-    prove every counts: List<Int> {
-      if fits(counts, spans) { extent.holds(@share_before(at + 1, counts)) }
-    } by {
-      next_member(self, at, counts)
-    }
   }
 
   extent

@@ -42,12 +42,8 @@ fn narrow(answer: Bool, formula: Formula, spans: [Span], choices: Candidates) ->
 
   var narrowed = copy spans
   for station, counts in choices {
-    invariant lie_within(narrowed, spans)
-
     var estimate: Bool? = not answer
     for count in counts {
-      invariant lie_within(narrowed, spans)
-
       if not (spans[station].low <= count <= spans[station].high) { continue }
       narrowed[station] = Span { low: count, high: count }
       estimate = formula.estimate(narrowed)

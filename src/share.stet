@@ -44,10 +44,7 @@ pub spec fn ExactShare.total(self, operator: Operator) -> Ratio? {
 pub proof fn join_swaps(operator: Operator, x: ExactShare, y: ExactShare, z: ExactShare) {
   claim x.join(operator, y).join(operator, z) == x.join(operator, z).join(operator, y)
 
-  if y is :given(b) and z is :given(c) {
-    algebra.commutes(operator, b, c)
-    if x is :given(a) { algebra.swaps(operator, a, b, c) }
-  }
+  if x is :given(a) and y is :given(b) and z is :given(c) { algebra.swaps(operator, a, b, c) }
 }
 
 // A share can be joined before the rest or after them.
@@ -172,7 +169,6 @@ pub fn Extent.of(shares: [Share]) -> Extent {
 
   var values: Range? = none
   for at, share in shares {
-    invariant values is not some(:anything)
     invariant every earlier in shares[..at] {
       if earlier.exact() is :given(value) { values is some(so_far) and so_far.holds(value) }
     }

@@ -252,7 +252,6 @@ fn Translator.filtered(
   operator = operator_of(aggregate)
   var pool = Pool { operator }
   for at, neighbor in neighbors {
-    invariant identical(@snapshot, old @snapshot) and pool.operator == operator
     invariant every counts: List<Int> {
       if @snapshot.allows(counts) {
         pool.share(counts) == pooled(operator, number, filter, neighbors[..at], @snapshot, counts)
@@ -260,15 +259,6 @@ fn Translator.filtered(
     }
 
     if @member(number, filter, neighbor) is some(member) { pool.add(member, @spans) }
-    prove every counts: List<Int> {
-      if @snapshot.allows(counts) {
-        pool.share(counts)
-          == pooled(operator, number, filter, neighbors[..at + 1], @snapshot, counts)
-      }
-    } by {
-      prove fits(counts, @spans)
-      next_neighbor(operator, number, filter, neighbors, at, @snapshot, counts)
-    }
   }
 
   if pool.is_empty() and aggregate is not :sum {
@@ -304,29 +294,6 @@ spec fn share_at(
   )
 }
 
-proof fn next_neighbor(
-  operator: Operator,
-  number: Number,
-  filter: Condition,
-  stations: [Size],
-  at: Int,
-  snapshot: Snapshot,
-  counts: [Int],
-) {
-  require 0 <= at < stations.size
-  claim pooled(operator, number, filter, stations[..at + 1], snapshot, counts)
-    == pooled(operator, number, filter, stations[..at], snapshot, counts)
-      .join(operator, share_at(number, filter, stations[at], snapshot, counts))
-
-  prove stations[..at + 1][..at] == stations[..at]
-
-  algebra.fold_one_more(
-    operator,
-    meaning.values_where(number, filter, stations[..at], snapshot, counts),
-    meaning.value(number, stations[at], snapshot, counts),
-  )
-}
-
 table operator_of(aggregate: Aggregate) -> Operator {
   :sum => :plus
   :min => :lesser
@@ -342,8 +309,6 @@ fn Translator.member(edit self, number: Number, filter: Condition, neighbor: Siz
       share_at(number, filter, neighbor, @snapshot, counts)
         == if result is some(member) { member.share(counts) } else { :nothing }
     }
-  } by {
-    prove if @snapshot.allows(counts) { fits(counts, @spans) }
   }
 
   formula = @condition(filter, neighbor)

@@ -142,11 +142,8 @@ proof fn through_join(
   require context.confuses_shares(operator, x, y)
   claim context.confuses_shares(operator, x.join(operator, z), y.join(operator, z))
 
-  if z is :given(value) {
-    algebra.zero_and_one(value)
-    if operator is :lesser | :greater {
-      through_extreme(context, operator, x.total(operator), y.total(operator), value)
-    }
+  if z is :given(value) and operator is :lesser | :greater {
+    through_extreme(context, operator, x.total(operator), y.total(operator), value)
   }
 }
 
