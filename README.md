@@ -160,4 +160,4 @@ neighbors. Either can add up to a minute or more, and nothing is printed until t
 A plain filtered trigger on those 2,000 stations, with a radius of 1 km, takes under a second if each
 has 60 neighbors with up to 40 docks, and from half a second to 4 seconds with 250 neighbors of up to
 100 docks. Its time grows with the docks of the offline stations in reach. If every station has 100
-docks and is in reach of all the others, it takes from 5 seconds to over half a minute.
+docks and is in reach of all the others, it takes from 5 seconds to half a minute.
