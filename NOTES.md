@@ -11,12 +11,13 @@ None.
 4. An offline station doesn't block a trigger when the known counts already settle the comparison,
    which is when the least and the greatest that each side can be settle it. A comparison of a plain
    filtered number with a known one by `<`, `<=`, `>=` or `>` is never blocked if it has only one
-   possible answer. README.md says which numbers are plain. Other filtered comparisons may run out
-   of combinations.
+   possible answer. README.md says which numbers are plain, and an average may be one. Other
+   filtered comparisons may run out of combinations.
 5. An uncertain result names the stations behind it: at least one, all of them offline, and every
    one whose count could change the answer, if only by passing or failing a filter.
 6. A mistake in either file is reported with its line, and no trigger gets a result.
-7. A neighbor that a filter leaves out adds nothing to the number, not even a missing value.
+7. A neighbor that a filter leaves out adds nothing to the number, not even a missing value. It
+   counts neither toward an average's total nor toward how many that's shared among.
 
 ## Other rules
 - Results come in the order of the triggers, and then of the snapshot's stations.
@@ -37,7 +38,7 @@ None.
 - A file with no triggers gives no results, and isn't a mistake.
 - A condition that's nested about 200 levels deep is refused, so that it can't overflow the stack.
 - A run has no time limit.
-- `count`, `stations` and `where` aren't reserved, so a trigger may have one as its name.
+- `avg`, `count`, `stations` and `where` aren't reserved, so a trigger may have one as its name.
 - For remarks, the known counts leave out an offline neighbor that fails the filter at each of its
   own counts. If it has over 100 docks, or the filter turns on another offline station, that may go
   unnoticed. X may then make a remark there, and the line may not say that no neighbors pass.
