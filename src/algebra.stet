@@ -7,6 +7,7 @@ pub spec fn add(a: Ratio?, b: Ratio?) -> Ratio? { Operator.plus.apply(a, b) }
 pub spec fn multiply(a: Ratio?, b: Ratio?) -> Ratio? { Operator.times.apply(a, b) }
 pub spec fn negate(a: Ratio?) -> Ratio? { multiply(a, ratio.whole(-1)) }
 pub spec fn subtract(a: Ratio?, b: Ratio?) -> Ratio? { add(a, negate(b)) }
+pub spec fn divide(a: Ratio?, b: Ratio?) -> Ratio? { multiply(a, range.reciprocal_of(b)) }
 
 // Puts the operator between the values. With none, a sum is 0, a product is 1, and a minimum or a
 // maximum has no value.

@@ -4,6 +4,7 @@ part proofs/blame
 import ./algebra { add }
 import ./formula { Comparison, Formula, Span, Term, fits }
 import ./fraction { Fraction }
+import ./mean { Mean }
 import ./pool { Member, Pool, next_member }
 import ./range { Operator, Range }
 import ./ratio { Ratio }
@@ -107,6 +108,7 @@ fn in_term(term: Term, context: Context, spans: [Span]) -> List<Size> {
     :bikes(station) => [station]
     :reciprocal(inner) => in_term(inner, context.lost(), spans)
     :filtered(pool) => in_pool(pool, context, spans)
+    :average(mean) => in_mean(mean, context, spans)
     :combined(operator, left, right) => {
       left_values = left.range(spans)
       right_values = right.range(spans)
@@ -237,6 +239,23 @@ fn Context.ignores(self, operator: Operator, shares: Extent) -> Bool {
       :always(values) => values.is_known() or @is_settled_by(values)
     }
   }
+}
+
+// Even a neighbor that can only give zero matters to an average, if it may be left out.
+fn in_mean(mean: Mean, context: Context, spans: [Span]) -> List<Size> {
+  claim are_unknown(result, spans)
+  claim every a: List<Int> {
+    every b: List<Int> {
+      if agree(a, b, result, spans) { mean.value(a) == mean.value(b) }
+    }
+  }
+
+  var stations = List<Size>()
+  for member in mean.pool.open {
+    if member.extent(spans).known() is none { stations.append(in_member(member, context, spans)) }
+  }
+
+  stations
 }
 
 fn in_member(member: Member, context: Context, spans: [Span]) -> List<Size> {

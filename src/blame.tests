@@ -1,4 +1,4 @@
-import ./shorthand { compare, number, offline, plus, pool_of, times }
+import ./shorthand { compare, mean_of, number, offline, plus, pool_of, times }
 
 test "stations are named once each, in order" {
   total = plus(plus(:bikes(2), :bikes(0)), :bikes(2))
@@ -52,4 +52,11 @@ test "a station that's too small to matter to a filtered maximum isn't named" {
   most = pool_of(:greater, members, spans)
   expect stations_behind(compare(most, :greater, 12), spans) == [1]
   expect stations_behind(compare(most, :at_least, 12), spans) == [0, 1]
+}
+
+test "a station that can only give zero to an average is named if it may be left out" {
+  spans = offline([9, 9, 9])
+  members = [0, 1, 2].map(at => Member.tested(compare(:bikes(at), :less, 5 * at), number(0)))
+  average = mean_of(members + [Member.tested(compare(number(0), :equal, 0), number(6))], spans)
+  expect stations_behind(compare(average, :less, 3), spans) == [1]
 }

@@ -1,6 +1,7 @@
 // A trigger's condition at one station, written in terms of the counts that aren't known.
 import ./fraction { Fraction }
 import ./height { Height }
+import ./mean { Mean }
 import ./pool { Pool }
 import ./range { Operator, Range }
 import ./ratio { Ratio }
@@ -15,6 +16,7 @@ pub type Term =
   | reciprocal(Term)
   | combined(Operator, Term, Term)
   | filtered(Pool)
+  | average(Mean)
 
 pub type Formula =
   | compared(Comparison, Term)  // The term is compared with zero.
@@ -44,6 +46,7 @@ pub spec fn Term.value(self, counts: [Int]) -> Ratio? {
     :reciprocal(inner) => range.reciprocal_of(inner.value(counts))
     :combined(operator, left, right) => operator.apply(left.value(counts), right.value(counts))
     :filtered(pool) => pool.share(counts).total(pool.operator)
+    :average(mean) => mean.value(counts)
   }
 }
 
@@ -85,7 +88,7 @@ pub spec fn gains(station: Int, from: [Int], to: [Int]) -> Bool {
 pub spec fn Term.rises(self, from: [Int], to: [Int]) -> Bool {
   match self {
     :constant(_) => true
-    :no_value | :filtered(_) => false
+    :no_value | :filtered(_) | :average(_) => false
     :bikes(station) => gains(station, from, to)
     :reciprocal(inner) =>
       inner.rises(to, from) and range.keeps_sign(inner.value(from), inner.value(to))
@@ -164,6 +167,7 @@ pub fn Term.range(self, spans: [Span]) -> Range {
     }
     :combined(operator, left, right) => left.range(spans).combine(operator, right.range(spans))
     :filtered(pool) => pool.extent(spans).total(pool.operator)
+    :average(mean) => mean.range(spans)
   }
 }
 
@@ -194,6 +198,7 @@ pub fn Term.height(self, spans: [Span]) -> Height {
     :reciprocal(inner) => inner.height(spans).reciprocal()
     :combined(operator, left, right) => left.height(spans).combine(operator, right.height(spans))
     :filtered(pool) => pool.height(spans)
+    :average(mean) => mean.height(spans)
   }
 }
 
@@ -206,7 +211,7 @@ fn Term.scale(self) -> Fraction? {
   }
 
   match self {
-    :no_value | :reciprocal(_) | :filtered(_) => none
+    :no_value | :reciprocal(_) | :filtered(_) | :average(_) => none
     :bikes(_) => Fraction.whole(1)
     :constant(number) => scale_of(number)
     :combined(operator, left, right) => operator.scale(try left.scale(), try right.scale())

@@ -9,6 +9,7 @@ import ./share { ExactShare, Extent, Share }
 pub data Pool {
   operator: Operator,
   known: Share = :nothing,  // From all the neighbors whose shares are known.
+  known_count: Size = 0,    // How many of those pass.
   open: List<Member> = [],  // The others.
 }
 
@@ -20,6 +21,11 @@ pub type Member =
 // What it means, once every station's count is given.
 pub spec fn Pool.share(self, counts: [Int]) -> ExactShare {
   share.join_all(@operator, @known.exact(), @open.map(member => member.share(counts)))
+}
+
+// How many neighbors pass, once every station's count is given.
+pub spec fn Pool.passing(self, counts: [Int]) -> Int {
+  @known_count + share.count_given(@open.map(member => member.share(counts)))
 }
 
 pub spec fn Pool.shares_before(self, end: Int, counts: [Int]) -> [ExactShare] {
@@ -58,8 +64,15 @@ pub fn Pool.add(edit self, take member: Member, spans: [Span]) {
     share.joins_early(@operator, (old self).known.exact(), before, member.share(counts))
   }
 
+  claim every counts: List<Int> {
+    if fits(counts, spans) {
+      @passing(counts) == (old self).passing(counts) + member.share(counts).count()
+    }
+  }
+
   if member.extent(spans).known() is some(given) {
     @known = @known.join(@operator, given)
+    if given is not :nothing { @known_count += 1 }
   } else {
     @open.push(member)
   }

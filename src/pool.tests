@@ -13,7 +13,7 @@ test "known shares are worked out, and a neighbor that's left out spoils nothing
   pool.add(:tested(always, number(2)), spans)
   pool.add(:tested(:negated(always), :no_value), spans)
   pool.add(:tested(always, number(3)), spans)
-  expect pool == Pool { operator: :plus, known: :number(Fraction.whole(5)) }
+  expect pool == Pool { operator: :plus, known: :number(Fraction.whole(5)), known_count: 2 }
 }
 
 test "a neighbor that may be left out widens the range" {

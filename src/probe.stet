@@ -2,6 +2,7 @@
 // at their least or their greatest when a station is empty or full.
 import ./formula { Formula, Span, Term, fits }
 import ./lookup { Lookup }
+import ./mean { Mean }
 
 // For each station, the counts at which one of its shares is at an extreme.
 type Candidates = Map<Size, List<Int>>
@@ -76,7 +77,7 @@ fn in_term(term: Term) -> List<read Lookup> {
     :constant(_) | :no_value | :bikes(_) => []
     :reciprocal(inner) => in_term(inner)
     :combined(_, left, right) => in_term(left) + in_term(right)
-    :filtered(pool) => {
+    :filtered(pool) | :average(Mean { pool }) => {
       var found = List<read Lookup>()
       for member in pool.open {
         if member is :listed(lookup) { found.push(lookup) }

@@ -36,6 +36,18 @@ pub spec fn join_all(operator: Operator, first: ExactShare, rest: [ExactShare]) 
   join_all(operator, first, rest[..rest.size - 1]).join(operator, last)
 }
 
+// What one neighbor's share adds to the number of those that pass.
+pub spec fn ExactShare.count(self) -> Int {
+  if self is :nothing { 0 } else { 1 }
+}
+
+pub spec fn count_given(shares: [ExactShare]) -> Int {
+  claim 0 <= result <= shares.size
+
+  last = shares.last() else return 0
+  count_given(shares[..shares.size - 1]) + last.count()
+}
+
 // The number, if this is the share of all the neighbors.
 pub spec fn ExactShare.total(self, operator: Operator) -> Ratio? {
   if self is :given(value) { value } else { fold(operator, []) }

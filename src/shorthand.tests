@@ -1,6 +1,7 @@
 // Short ways for tests to write formulas.
 import ./formula { Comparison, Formula, Span, Term }
 import ./fraction { Fraction }
+import ./mean { Mean }
 import ./pool { Member, Pool }
 import ./range { Operator }
 
@@ -20,4 +21,9 @@ pub fn pool_of(operator: Operator, members: [Member], spans: [Span]) -> Term {
   var pool = Pool { operator }
   for member in members { pool.add(member, spans) }
   :filtered(pool)
+}
+
+pub fn mean_of(members: [Member], spans: [Span]) -> Term {
+  :filtered(pool) = pool_of(:plus, members, spans) else panic("it's a pool")
+  :average(Mean { pool })
 }
