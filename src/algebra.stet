@@ -24,6 +24,11 @@ pub spec fn fold(operator: Operator, values: [Ratio?]) -> Ratio? {
   operator.apply(fold(operator, values[..values.size - 1]), values[values.size - 1])
 }
 
+// The mean of no values has no value.
+pub spec fn mean(values: [Ratio?]) -> Ratio? {
+  divide(fold(:plus, values), ratio.whole(values.size))
+}
+
 pub proof fn commutes(operator: Operator, a: Ratio?, b: Ratio?) {
   claim operator.apply(a, b) == operator.apply(b, a)
 }

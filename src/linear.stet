@@ -5,6 +5,7 @@ part proofs/linear
 import ./algebra { add, fold, multiply }
 import ./formula { Span, Term, bikes_at, gains }
 import ./fraction { Fraction }
+import ./mean { Mean }
 import ./pool { Pool }
 import ./range { Operator, is_nonnegative }
 import ./ratio { Ratio }
@@ -298,6 +299,18 @@ pub fn filtered(take pool: Pool) -> Linear {
   of_term(:filtered(pool))
 }
 
+pub fn filtered_average(take mean: Mean) -> Linear {
+  claim every counts: List<Int> { result.value(counts) == mean.value(counts) }
+
+  if mean.pool.open.is_empty()
+      and mean.pool.known is :number(total)
+      and Fraction.whole(mean.pool.known_count).reciprocal() is some(weight) {
+    return known(total.times(weight))
+  }
+
+  of_term(:average(mean))
+}
+
 pub fn sum(take parts: List<Linear>) -> Linear {
   claim every counts: List<Int> { result.value(counts) == fold(:plus, values(parts, counts)) }
   claim every from: List<Int> {
@@ -321,6 +334,24 @@ pub fn sum(take parts: List<Linear>) -> Linear {
   }
 
   total
+}
+
+// Returns none if there are no parts.
+pub fn average(take parts: List<Linear>) -> Linear? {
+  claim every counts: List<Int> {
+    value_of(result, counts) == algebra.mean(values(parts, counts))
+  }
+
+  claim every from: List<Int> {
+    every to: List<Int> {
+      if parts.size > 0 and all_rise(:plus, parts, from, to) {
+        result is some(found) and found.rises(from, to)
+      }
+    }
+  }
+
+  weight = try Fraction.whole(parts.size).reciprocal()
+  sum(parts).scaled(weight)
 }
 
 pub fn product(take parts: List<Linear>) -> Linear {

@@ -400,3 +400,132 @@ test "plain numbers are settled beside dozens of offline stations" with scenario
     """
   expect_results(stations, triggers, stdout)
 }
+
+test "an average is exact, and is shared among just the neighbors that pass" with scenarios {
+  triggers = """
+    trigger all at "Hub" when avg(bikes within 250m) == 9
+    trigger open at "Hub" when avg(bikes within 250m where capacity > 0) == 13.5
+    trigger tie at "Hub" when avg(bikes within 250m where capacity > 0) > 13.5
+    trigger fill at "Hub" when avg(bikes / capacity within 250m where capacity > 0) == 29 / 60
+    trigger avg at "Hub" when avg(bikes - 10 within 250m where capacity > 0 and bikes < 10) == -8
+    """
+  stdout = """
+    fired  all   Hub
+    fired  open  Hub
+    quiet  tie   Hub
+    fired  fill  Hub
+    fired  avg   Hub
+
+    """
+  expect_results(hub_stations, triggers, stdout)
+}
+
+test "an average with no value gets the remark that a minimum would" with scenarios {
+  triggers = """
+    trigger alone at "Far" when avg(bikes within 300m) >= 0
+    trigger alone-too at "Far" when avg(bikes within 300m where capacity > 0) >= 0
+    trigger none-pass at "Hub" when avg(bikes within 300m where capacity > 50) == 0
+    trigger negated at "Hub" when not avg(bikes within 300m where capacity > 50) == 0
+    trigger closed at "Hub" when avg(bikes / capacity within 250m) < 1
+    """
+  stdout = """
+    quiet  alone      Far  no neighbors in reach of "Far"
+    quiet  alone-too  Far  no neighbors in reach of "Far"
+    quiet  none-pass  Hub  no neighbors of "Hub" pass the filter
+    fired  negated    Hub  no neighbors of "Hub" pass the filter
+    quiet  closed     Hub  division by zero at "Closed"
+
+    """
+  expect_results(hub_stations, triggers, stdout)
+}
+
+test "an average beside an offline station" with scenarios {
+  triggers = """
+    trigger floor at "Hub" when avg(bikes within 300m) >= 5.4
+    trigger ceiling at "Hub" when avg(bikes within 300m) > 7.8
+    trigger between at "Hub" when avg(bikes within 300m) < 6
+    trigger size at "Hub" when avg(capacity within 300m where capacity > 0) == 19.25
+    """
+  stdout = """
+    fired      floor    Hub
+    quiet      ceiling  Hub
+    uncertain  between  Hub  depends on offline "Mill"
+    fired      size     Hub
+
+    """
+  expect_results(hub_stations, triggers, stdout)
+}
+
+test "averages at every station, and inside other numbers" with scenarios {
+  stations = """
+    name,latitude,longitude,capacity,bikes
+    A,51.5,-0.1,10,8
+    B,51.502,-0.1,10,1
+    C,51.504,-0.1,20,15
+    D,51.506,-0.1,4,4
+    E,51.508,-0.1,10,0
+
+    """
+  triggers = """
+    trigger behind at every station when bikes < avg(bikes within 300m) / 2
+    trigger nested at every station
+      when count(stations within 300m where avg(bikes within 300m) > 5) >= 1
+    trigger twice at "C" when avg(avg(bikes within 300m) within 300m) == 9.5
+    """
+  stdout = """
+    quiet  behind  A
+    fired  behind  B
+    quiet  behind  C
+    quiet  behind  D
+    fired  behind  E
+    fired  nested  A
+    quiet  nested  B
+    fired  nested  C
+    quiet  nested  D
+    fired  nested  E
+    fired  twice   C
+
+    """
+  expect_results(stations, triggers, stdout)
+}
+
+test "an average of stations, or with no distance, is a mistake" with scenarios {
+  of_stations = """
+    trigger fine at "Hub" when avg(bikes within 300m) > 0
+    trigger bad at "Hub" when avg(stations within 300m) > 0
+    """
+  no_distance = """
+    trigger fine at "Hub" when avg(docks within 1km where capacity > 0) > 0
+
+    trigger bad at "Hub" when avg(bikes) > 0
+    """
+  with_example(() => {
+    write_file("stations", hub_stations)
+    expect_mistake(run_triggers(of_stations), "triggers:2:")
+    expect_mistake(run_triggers(no_distance), "triggers:3:")
+  })
+}
+
+test "an offline neighbor has one count in an average's total and in how many share it"
+    with scenarios {
+  triggers = """
+    trigger floor at "Hub" when avg(bikes within 300m where bikes >= 10) >= 17.5
+    trigger ceiling at "Hub" when avg(bikes within 300m where bikes >= 10) > 25
+    trigger gap at "Hub" when avg(bikes within 300m where bikes >= 10) == 20
+    trigger top at "Hub" when avg(bikes within 300m where bikes >= 10) == 25
+    trigger may-pass at "Hub" when avg(bikes within 300m where bikes > 5 and capacity < 20) > 5
+    trigger by-hand at "Hub"
+      when avg(bikes within 300m where bikes >= 10)
+        == sum(bikes within 300m where bikes >= 10) / count(stations within 300m where bikes >= 10)
+    """
+  stdout = """
+    fired      floor     Hub
+    quiet      ceiling   Hub
+    quiet      gap       Hub
+    uncertain  top       Hub  depends on offline "Mill"
+    uncertain  may-pass  Hub  depends on offline "Mill"
+    fired      by-hand   Hub
+
+    """
+  expect_results(hub_stations, triggers, stdout)
+}

@@ -2,7 +2,7 @@
 // the language that README.md describes, and the claims are stated in it. None of it is built.
 import ./algebra { fold }
 import ./formula { Comparison }
-import ./range { Operator }
+import ./range
 import ./ratio { Ratio }
 import ./snapshot { Snapshot }
 import ./syntax { Aggregate, Condition, Number }
@@ -51,22 +51,21 @@ pub spec fn value(number: Number, here: Size, snapshot: Snapshot, counts: [Int])
     :reciprocal(inner) => range.reciprocal_of(value(inner, here, snapshot, counts))
     :sum(parts) => fold(:plus, parts.map(part => value(part, here, snapshot, counts)))
     :product(parts) => fold(:times, parts.map(part => value(part, here, snapshot, counts)))
-    :nearby(aggregate, inner, meters) => fold(
-      operator_of(aggregate),
-      values_at(inner, snapshot.in_reach(here, meters), snapshot, counts),
-    )
-    :filtered(aggregate, inner, meters, filter) => fold(
-      operator_of(aggregate),
+    :nearby(aggregate, inner, meters) =>
+      aggregated(aggregate, values_at(inner, snapshot.in_reach(here, meters), snapshot, counts))
+    :filtered(aggregate, inner, meters, filter) => aggregated(
+      aggregate,
       values_where(inner, filter, snapshot.in_reach(here, meters), snapshot, counts),
     )
   }
 }
 
-pub spec fn operator_of(aggregate: Aggregate) -> Operator {
+pub spec fn aggregated(aggregate: Aggregate, values: [Ratio?]) -> Ratio? {
   match aggregate {
-    :sum => :plus
-    :min => :lesser
-    :max => :greater
+    :sum => fold(:plus, values)
+    :min => fold(:lesser, values)
+    :max => fold(:greater, values)
+    :avg => algebra.mean(values)
   }
 }
 

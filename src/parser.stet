@@ -187,7 +187,9 @@ fn Parser.operand(edit self) -> Parsed {
 
   if @eat("count") { return Parsed { offset, expression: :number(@count()) } }
 
-  fail @unexpected("a number, `bikes`, `docks`, `capacity`, `sum`, `min`, `max`, `count` or `(`")
+  fail @unexpected(
+    "a number, `bikes`, `docks`, `capacity`, `sum`, `min`, `max`, `avg`, `count` or `(`"
+  )
 }
 
 fn Parser.nearby(edit self, aggregate: Aggregate) -> Number {

@@ -44,6 +44,13 @@ test "a count is a sum of ones, and only stations can be counted" {
     == "2:15: expected `within`, as in `count(stations within 500m)`, but found `)`"
 }
 
+test "an average needs a number and a distance" {
+  expect problem_in("avg(bikes) > 0")
+    == "2:10: expected `within`, as in `avg(bikes within 500m)`, but found `)`"
+  expect problem_in("avg(stations within 5m) > 0")
+    == "2:5: expected a number, `bikes`, `docks`, `capacity`, `sum`, `min`, `max`, `avg`, `count` or `(`, but found `stations`"
+}
+
 test "a filter runs to the closing bracket" {
   expect condition("max(docks within 5m where 1 < 2 or not 3 < 4) > bikes") == :compared(
     :filtered(:max, :reading(:docks, none), 5.0, condition("1 < 2 or not 3 < 4")),
@@ -62,7 +69,7 @@ test "mistakes in a filter" {
 }
 
 test "a trigger may be named after any word of the language" {
-  name = each("count", "stations", "where")
+  name = each("avg", "count", "stations", "where")
   expect triggers_in("trigger {name} at every station when 1 < 2")[0].name == name
 }
 
@@ -82,7 +89,7 @@ test "mistakes in a trigger's heading" {
 
 test "mistakes in a condition" {
   expect problem_in("bike < 2")
-    == "2:1: expected a number, `bikes`, `docks`, `capacity`, `sum`, `min`, `max`, `count` or `(`, but found `bike`"
+    == "2:1: expected a number, `bikes`, `docks`, `capacity`, `sum`, `min`, `max`, `avg`, `count` or `(`, but found `bike`"
   expect problem_in("bikes = 2") == "2:7: to test for equality, write `==`"
   expect problem_in("1 < bikes < 5") == "2:11: comparisons can't be chained. Join them with `and`"
   expect problem_in("1 < 2 && 2 < 3")
@@ -107,6 +114,6 @@ test "numbers and conditions don't mix" {
 
 test "deep nesting is refused" {
   expect problem_in(
-    each("(", "not ", "-", "sum(", "count(stations within 1m where ").repeat(100_000)
+    each("(", "not ", "-", "sum(", "avg(", "count(stations within 1m where ").repeat(100_000)
   ).ends_with("this is nested too deeply")
 }

@@ -124,8 +124,8 @@ pub proof fn only_those_that_pass_can_spoil(
     == (aggregate is :sum
       or any neighbor in neighbors { holds(filter, neighbor, snapshot, counts) })
 
-  algebra.fold_has_value(
-    meaning.operator_of(aggregate),
-    meaning.values_where(number, filter, neighbors, snapshot, counts),
-  )
+  values = meaning.values_where(number, filter, neighbors, snapshot, counts)
+  algebra.fold_has_value(:plus, values)
+  algebra.fold_has_value(:lesser, values)
+  algebra.fold_has_value(:greater, values)
 }

@@ -23,4 +23,4 @@ pub type Number =
   | filtered(Aggregate, Number, meters: F64, filter: Condition)
 
 pub type Reading = bikes | docks | capacity
-pub type Aggregate = sum | min | max
+pub type Aggregate = sum | min | max | avg

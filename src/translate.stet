@@ -3,6 +3,7 @@ import ./algebra
 import ./formula { Comparison, Formula, Span, are_opposite, fits }
 import ./linear { Linear }
 import ./lookup { Lookup }
+import ./mean { Mean }
 import ./meaning
 import ./pool { Member, Pool }
 import ./range { Operator }
@@ -231,6 +232,7 @@ fn Translator.number(edit self, number: Number, here: Size) -> Linear {
         :sum => linear.sum(values)
         :min => linear.extreme(values, least: true) else @gap(:no_neighbors(here))
         :max => linear.extreme(values, least: false) else @gap(:no_neighbors(here))
+        :avg => linear.average(values) else @gap(:no_neighbors(here))
       }
     }
     :filtered(aggregate, inner, meters, filter) => @filtered(aggregate, inner, meters, filter, here)
@@ -258,6 +260,13 @@ fn Translator.filtered(
       }
     }
 
+    invariant every counts: List<Int> {
+      if @snapshot.allows(counts) {
+        pool.passing(counts)
+          == meaning.values_where(number, filter, neighbors[..at], @snapshot, counts).size
+      }
+    }
+
     if @member(number, filter, neighbor) is some(member) { pool.add(member, @spans) }
   }
 
@@ -265,7 +274,7 @@ fn Translator.filtered(
     return @gap(if neighbors.is_empty() { :no_neighbors(here) } else { :none_pass(here) })
   }
 
-  linear.filtered(pool)
+  if aggregate is :avg { linear.filtered_average(Mean { pool }) } else { linear.filtered(pool) }
 }
 
 // The share of those of the stations that pass the filter.
@@ -295,9 +304,9 @@ spec fn share_at(
 }
 
 table operator_of(aggregate: Aggregate) -> Operator {
-  :sum => :plus
-  :min => :lesser
-  :max => :greater
+  :sum or :avg => :plus
+  :min         => :lesser
+  :max         => :greater
 }
 
 // Returns none if the known counts leave the neighbor out. The number then isn't translated, so it
