@@ -18,6 +18,7 @@ pub type Question =
   | denying(Question)
   | joining(Question, Text, Question)
 
+pub const aggregates: List<Text> = ["sum", "min", "max", "avg"]
 pub const comparisons: List<Text> = ["<", "<=", "==", "!=", ">=", ">"]
 
 pub fn pick(edit rng: Rng, words: [Text]) -> Text { words[rng.below(words.size)] }
@@ -63,7 +64,7 @@ pub fn random_amount(edit rng: Rng, stations: Size, depth: Int) -> Amount {
     2 => :field(pick(edit rng, ["bikes", "docks", "capacity"]), rng.below(stations))
     3 => :opposite(random_amount(edit rng, stations, depth - 1))
     4 | 5 => :around(
-      pick(edit rng, ["sum", "min", "max"]),
+      pick(edit rng, aggregates),
       random_amount(edit rng, stations, depth - 1),
       random_radius(edit rng),
     )
@@ -80,13 +81,13 @@ pub fn random_amount(edit rng: Rng, stations: Size, depth: Int) -> Amount {
   }
 }
 
-// A filtered sum, minimum or maximum of the amount, or else a count.
+// A filtered sum, minimum, maximum or average of the amount, or else a count.
 pub fn random_filtered(edit rng: Rng, amount: Amount, filter: Question) -> Amount {
   meters = random_radius(edit rng)
   match rng.below(9) {
     0 => :counting(meters, none)
     1 | 2 => :counting(meters, filter)
-    else => :among(pick(edit rng, ["sum", "min", "max"]), amount, meters, filter)
+    else => :among(pick(edit rng, aggregates), amount, meters, filter)
   }
 }
 
@@ -142,7 +143,7 @@ pub fn random_amount_of(edit rng: Rng, fields: [Text], operators: [Text], depth:
     0 => :halves(rng.below(9))
     1 | 2 => :field(pick(edit rng, fields), none)
     3 | 4 | 5 => :around(
-      pick(edit rng, ["sum", "min", "max"]),
+      pick(edit rng, aggregates),
       random_amount_of(edit rng, fields, operators, depth - 1),
       random_radius(edit rng),
     )
@@ -324,6 +325,10 @@ fn Amount.value(self, city: [Dock], world: [Int], here: Int) -> Value? {
 }
 
 fn Amount.over(self, name: Str, stations: [Int], city: [Dock], world: [Int]) -> Value? {
+  if name == "avg" {
+    return calculate(try @over("sum", stations, city, world), "/", (stations.size, 1))
+  }
+
   var total: Value? = if name == "sum" { (0, 1) } else { none }
   for other in stations {
     value = try @value(city, world, other)
@@ -331,6 +336,17 @@ fn Amount.over(self, name: Str, stations: [Int], city: [Dock], world: [Int]) -> 
   }
 
   total
+}
+
+// The least and the greatest that the amount can be, as quotients, if it ever has a value.
+pub fn Amount.extremes(self, city: [Dock], here: Int) -> List<Amount> {
+  var values = worlds(city).filter_map(world => @value(city, world, here))
+  if values.is_empty() { return [] }
+  values.sort_with((x, y) => x.0 * y.1 < y.0 * x.1)
+  [values[0], values[values.size - 1]].map(((top, bottom)) => {
+    size = Amount.arithmetic(:halves(Int(max(top, -top))), "/", :halves(Int(bottom)))
+    if top < 0 { :opposite(size) } else { size }
+  })
 }
 
 pub fn Question.holds(self, city: [Dock], world: [Int], here: Int) -> Bool {

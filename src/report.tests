@@ -104,7 +104,7 @@ test "an aggregate against a limit names just the stations that can change the a
   city = model.random_city(edit rng)
   field = Amount.field(model.pick(edit rng, ["bikes", "docks"]), none)
   amount =
-    Amount.around(model.pick(edit rng, ["sum", "min", "max"]), field, model.random_radius(edit rng))
+    Amount.around(model.pick(edit rng, model.aggregates), field, model.random_radius(edit rng))
   for sign in ["<", "<=", ">=", ">"] {
     question = Question.comparing(amount, sign, :halves(rng.below(12)))
     for here, verdict in verdicts(question, city) {
@@ -113,8 +113,8 @@ test "an aggregate against a limit names just the stations that can change the a
   }
 }
 
-// The worlds in which the offline stations fill up one bike at a time. On the way, a sum, a minimum
-// or a maximum of their bikes or docks takes every value that it can.
+// The worlds in which the offline stations fill up one bike at a time. On the way, an aggregate of
+// their bikes or docks takes every value that it can.
 fn filling_up(city: [Dock]) -> List<List<Int>> {
   var world = city.map(dock => dock.bikes else 0)
   var worlds: List<List<Int>> = [world]
@@ -137,7 +137,7 @@ test "arithmetic on an aggregate of many offline stations is settled with no sea
 
   field = Amount.field(model.pick(edit rng, ["bikes", "docks"]), none)
   total =
-    Amount.around(model.pick(edit rng, ["sum", "min", "max"]), field, model.random_radius(edit rng))
+    Amount.around(model.pick(edit rng, model.aggregates), field, model.random_radius(edit rng))
   shifted = Amount.arithmetic(total, model.pick(edit rng, ["+", "-"]), :halves(2 * rng.below(3)))
   factor = Amount.arithmetic(:halves(rng.below(9)), "-", :halves(4))
   operator = model.pick(edit rng, ["*", "/"])
@@ -169,6 +169,8 @@ test "known counts settle a comparison beside any number of offline stations" {
     "sum(bikes within 1km) / sum(1 within 1km) > 0.1",
     "sum(bikes within 1km) + sum(docks within 1km) == 3009",
     "bikes / sum(bikes within 1km) == 0",
+    "avg(bikes within 1km) > 0.1",
+    "avg(bikes within 1km) + avg(docks within 1km) == 3009 / 61",
     "bikes == 0 or sum(bikes within 1km) < 100",
   )
   triggers = parser.parse(
@@ -299,6 +301,47 @@ test "a plain comparison is decided with no search" (seed: u64) {
   }
 }
 
+// A sum divided by a count would be blocked here, and so would the least and the greatest share.
+test "a plain average is settled right up to its least and its greatest" {
+  var city = List.filled(150, Dock { north: 1, east: 0, capacity: 12, bikes: none })
+    + List.filled(100, Dock { north: 1, east: 0, capacity: 100, bikes: none })
+  city.insert(0, Dock { north: 0, east: 0, capacity: 9, bikes: 0 })
+  city.push(Dock { north: 1, east: 0, capacity: 50, bikes: 40 })
+  stations = snapshot.read(model.city_file(city))
+  average = "avg(bikes within 1km where bikes >= 10)"
+  least = "(40 + 250 * 10) / 251"
+  greatest = "(40 + 100 * 100) / 101"
+  verdicts = ["< {least}", "<= {least}", ">= {greatest}", "> {greatest}"].map(limit => {
+    triggers = parser.parse("trigger t at \"s0\" when {average} {limit}", stations)
+    run(triggers, stations, effort: 0)[0].verdict
+  })
+
+  doubt = Verdict.uncertain(Doubt { stations: List.filled_by(250, at => at + 1), gave_up: false })
+  expect verdicts == [:quiet, doubt, doubt, :quiet]
+}
+
+// A range that's at all too wide or too narrow shows at these limits.
+test "a plain average is decided with no search against its least and its greatest" (seed: u64) {
+  var rng = random.new(seed)
+  for _ in 0..5 {
+    city = model.random_city(edit rng)
+    :among(_, amount, _, filter) = model.random_plain_amount(edit rng) else continue
+    average = Amount.among("avg", amount, 1000, filter)
+    stations = snapshot.read(model.city_file(city))
+    worlds = model.worlds(city)
+    for limit in average.extremes(city, 0) {
+      for sign in ["<", "<=", ">=", ">"] {
+        question = Question.comparing(average, sign, limit)
+        verdict = outcomes_of(question.source(:where_needed), stations, effort: 0)[0].verdict
+        answers = worlds.map(world => question.holds(city, world, 0))
+        expect (verdict is :fired) == not answers.has(false)
+        expect (verdict is :quiet) == not answers.has(true)
+        expect verdict is not :uncertain(Doubt { gave_up: true, .. })
+      }
+    }
+  }
+}
+
 test "a plain number doesn't name a neighbor that's always left out or counted" (seed: u64) {
   var rng = random.new(seed)
   for _ in 0..10 {
@@ -315,7 +358,7 @@ test "a plain number doesn't name a neighbor that's always left out or counted" 
   }
 }
 
-test "a plain minimum or maximum says just when no neighbor can pass" (seed: u64) {
+test "a plain minimum, maximum or average says just when no neighbor can pass" (seed: u64) {
   var rng = random.new(seed)
   for _ in 0..10 {
     city = model.random_city(edit rng)
@@ -345,6 +388,8 @@ test "a plain comparison is settled beside any number of offline stations with 1
     "not min(bikes / docks within 1km where bikes > docks) <= 1",
     "bikes + 4 >= sum(0 - bikes within 1km where docks < 9) or bikes > 0",
     `sum(bikes within 1km where bikes <= docks of "s0") <= 2700`,
+    "avg(bikes * docks within 1km where capacity > 0) <= 2500",
+    "not avg(bikes / capacity within 1km where bikes >= 10) < 0.1",
   )
   triggers = parser.parse(
     "trigger yes at \"s0\" when {condition} trigger no at \"s0\" when not ({condition})",
@@ -364,6 +409,7 @@ test "a filtered condition that's open beside many offline stations doesn't run 
       + " and count(stations within 1km where bikes == 9) >= 50",
     "count(stations within 1km where bikes != 7) <= 50"
       + " and count(stations within 1km where bikes != 9) <= 150",
+    "avg(bikes within 1km where bikes < 5) >= 4",
     "bikes == 4 and count(stations within 1km where bikes == 7) >= 200",
   )
   triggers = parser.parse("trigger t at \"s0\" when {condition}", stations)
