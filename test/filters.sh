@@ -46,3 +46,7 @@ expect_results 'max(bikes * docks within 1km where capacity > 0) > 2500' 0 quiet
 expect_results 'not min(bikes / docks within 1km where bikes > docks) <= 1' 0 fired
 expect_results 'count(stations within 1km where bikes == 7) >= 30
   or sum(bikes - 60 within 1km where bikes > 60) > 1200' "$(beside_offline 30)" quiet
+
+# Every station has an online neighbor, so these averages always have a value.
+expect_results 'avg(bikes / capacity within 1km where bikes >= 50) >= 0.5' 0 fired
+expect_results 'avg(bikes within 1km where bikes < 51 or docks == 7) <= 50' "$(beside_offline 1)" fired
