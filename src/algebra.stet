@@ -84,6 +84,17 @@ pub proof fn fold_has_value(operator: Operator, values: [Ratio?]) {
   if values.size > 1 { fold_has_value(operator, values[..values.size - 1]) }
 }
 
+pub proof fn sum_of_ones(values: [Ratio?]) {
+  require every value in values { value == ratio.whole(1) }
+  decreases values.size
+  claim fold(:plus, values) == ratio.whole(values.size)
+
+  if values.size > 1 {
+    sum_of_ones(values[..values.size - 1])
+    ratio.whole_arithmetic(ratio.whole(values.size - 1), ratio.whole(1))
+  }
+}
+
 pub proof fn fold_in_two(operator: Operator, front: [Ratio?], back: [Ratio?]) {
   require operator is :plus | :times or (front.size > 0 and back.size > 0)
   decreases back.size

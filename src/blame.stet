@@ -251,8 +251,25 @@ fn in_mean(mean: Mean, context: Context, spans: [Span]) -> List<Size> {
   }
 
   var stations = List<Size>()
-  for member in mean.pool.open {
+  for at, member in mean.pool.open {
+    invariant every a: List<Int> {
+      every b: List<Int> {
+        if agree(a, b, stations, spans) {
+          every earlier in mean.pool.open[..at] { earlier.share(a) == earlier.share(b) }
+        }
+      }
+    }
+
     if member.extent(spans).known() is none { stations.append(in_member(member, context, spans)) }
+  }
+
+  prove every a: List<Int> {
+    every b: List<Int> {
+      if agree(a, b, stations, spans) {
+        mean.pool.open.map(member => member.share(a))
+          == mean.pool.open.map(member => member.share(b))
+      }
+    }
   }
 
   stations

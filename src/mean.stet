@@ -2,6 +2,8 @@
 //
 // A neighbor that may be left out moves both the total and how many share it, so dividing the range
 // of one by the range of the other would be too wide, and would block settled comparisons.
+part proofs/mean
+
 import ./algebra { divide }
 import ./formula { Span, fits }
 import ./fraction { Fraction }
@@ -22,11 +24,17 @@ pub spec fn Mean.value(self, counts: [Int]) -> Ratio? {
 pub fn Mean.range(self, spans: [Span]) -> Range {
   claim every counts: List<Int> {
     if fits(counts, spans) { result.holds(@value(counts)) }
+  } by {
+    when_it_has_a_value(self, @pool.open.size, counts)
   }
 
   claim result is not :anything
 
   extents = @pool.open.map(member => member.extent(spans))
+  prove every counts: List<Int> {
+    if fits(counts, spans) { @lies_in(extents, counts) }
+  }
+
   if @pool.known is :no_value or extents.any(extent => extent is :always(:no_value)) {
     return :no_value
   }
@@ -55,6 +63,16 @@ fn Direction.leads(self, from: Fraction, to: Fraction) -> Bool {
 // The least or the greatest that the average can be, or none if no neighbor can give a number. This
 // starts with all of them, and leaves out those that hold it back until it moves no farther.
 fn Mean.farthest(self, direction: Direction, extents: [Extent]) -> Fraction? {
+  claim every counts: List<Int> {
+    if @lies_in(extents, counts) {
+      if result is some(limit) {
+        direction.stops(@value(counts), limit)
+      } else {
+        @value(counts) is none
+      }
+    }
+  }
+
   var level = try @pulled(direction, extents, none)
   loop {
     next = @pulled(direction, extents, level) else panic("some number is as far as the average")
@@ -63,24 +81,82 @@ fn Mean.farthest(self, direction: Direction, extents: [Extent]) -> Fraction? {
   }
 }
 
-// The average if each neighbor gives the farthest number that it can, but is left out if it may be
-// and that number is short of the level.
+// The average if each neighbor does what moves it farthest past the level.
 fn Mean.pulled(self, direction: Direction, extents: [Extent], level: Fraction?) -> Fraction? {
+  claim every counts: List<Int> {
+    if @lies_in(extents, counts) and level is none and result is none { @value(counts) is none }
+  }
+
+  claim every counts: List<Int> {
+    if @lies_in(extents, counts)
+        and level is some(mark)
+        and result is some(average)
+        and direction.stops(average.exact(), mark) {
+      direction.stops(@value(counts), mark)
+    }
+  }
+
   var total = if @pool.known is :number(known) { known } else { Fraction.whole(0) }
-  var count: Int = @pool.known_count
-  for extent in extents {
-    :sometimes(values) | :always(values) = extent else continue
-    (low, high) = values.ends() else continue
-    end = if direction is :down { low } else { high }
-    if extent is :sometimes(_) and level is some(mark) and not direction.leads(mark, end) {
-      continue
+  var count: Size = @pool.known_count
+  for at, extent in extents {
+    invariant every counts: List<Int> {
+      if @lies_in(extents, counts) {
+        @is_outdone(at, counts, direction, level, total.exact(), count)
+      }
     }
 
-    total = total.plus(end)
-    count += 1
+    spec (total_before, count_before) = (total.exact(), count)
+    pull = direction.pull(extent, level)
+    if pull is some(end) {
+      total = total.plus(end)
+      count += 1
+    }
+
+    prove every counts: List<Int> {
+      if @lies_in(extents, counts) {
+        @is_outdone(at + 1, counts, direction, level, total.exact(), count)
+      }
+    } by {
+      if @lies_in(extents, counts) {
+        if pull is some(end) {
+          counting_outdoes(
+            self,
+            at,
+            counts,
+            direction,
+            level,
+            total_before,
+            count_before,
+            end.exact(),
+          )
+        } else {
+          skipping_outdoes(self, at, counts, direction, level, total_before, count_before)
+        }
+      }
+    }
+  }
+
+  prove every counts: List<Int> {
+    if @lies_in(extents, counts) {
+      @is_limited_by(counts, direction, level, total.exact(), count)
+    }
+  } by {
+    if @lies_in(extents, counts) {
+      outdoing_all(self, counts, direction, level, total.exact(), count)
+    }
   }
 
   total.times(try Fraction.whole(count).reciprocal())
+}
+
+// The farthest number that a neighbor can give, or none if it may be left out and that number is
+// short of the level.
+fn Direction.pull(self, extent: Extent, level: Fraction?) -> Fraction? {
+  :sometimes(values) | :always(values) = extent else return none
+  (low, high) = try values.ends()
+  end = if self is :down { low } else { high }
+  if extent is :sometimes(_) and level is some(mark) and not @leads(mark, end) { return none }
+  end
 }
 
 pub fn Mean.height(self, spans: [Span]) -> Height {

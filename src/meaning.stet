@@ -107,3 +107,20 @@ pub spec fn values_where(
     earlier
   }
 }
+
+pub proof fn as_many_pass(
+  number: Number,
+  other: Number,
+  filter: Condition,
+  stations: [Size],
+  snapshot: Snapshot,
+  counts: [Int],
+) {
+  decreases stations.size
+  claim values_where(number, filter, stations, snapshot, counts).size
+    == values_where(other, filter, stations, snapshot, counts).size
+
+  if stations.size > 0 {
+    as_many_pass(number, other, filter, stations[..stations.size - 1], snapshot, counts)
+  }
+}

@@ -4,6 +4,7 @@ import ./algebra
 import ./formula { Comparison }
 import ./fraction { Fraction }
 import ./meaning { holds, value }
+import ./ratio
 import ./settled { is_settled }
 import ./snapshot { Snapshot }
 import ./syntax { Aggregate, Condition, Number, Reading }
@@ -128,4 +129,26 @@ pub proof fn only_those_that_pass_can_spoil(
   algebra.fold_has_value(:plus, values)
   algebra.fold_has_value(:lesser, values)
   algebra.fold_has_value(:greater, values)
+}
+
+// Rule 7 for an average: it's the total of just the neighbors that pass, shared among just those.
+// So it's what a dispatcher would get from a sum and a count with the same radius and filter.
+pub proof fn an_average_is_a_sum_over_a_count(
+  number: Number,
+  meters: F64,
+  filter: Condition,
+  one: Fraction,
+  here: Size,
+  snapshot: Snapshot,
+  counts: [Int],
+) {
+  require one.exact() == ratio.whole(1)
+  claim value(:filtered(:avg, number, meters, filter), here, snapshot, counts) == algebra.divide(
+    value(:filtered(:sum, number, meters, filter), here, snapshot, counts),
+    value(:filtered(:sum, :literal(one), meters, filter), here, snapshot, counts),
+  )
+
+  neighbors = snapshot.in_reach(here, meters)
+  meaning.as_many_pass(number, :literal(one), filter, neighbors, snapshot, counts)
+  algebra.sum_of_ones(meaning.values_where(:literal(one), filter, neighbors, snapshot, counts))
 }
