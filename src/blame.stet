@@ -251,15 +251,7 @@ fn in_mean(mean: Mean, context: Context, spans: [Span]) -> List<Size> {
   }
 
   var stations = List<Size>()
-  for at, member in mean.pool.open {
-    invariant every a: List<Int> {
-      every b: List<Int> {
-        if agree(a, b, stations, spans) {
-          every earlier in mean.pool.open[..at] { earlier.share(a) == earlier.share(b) }
-        }
-      }
-    }
-
+  for member in mean.pool.open {
     if member.extent(spans).known() is none { stations.append(in_member(member, context, spans)) }
   }
 

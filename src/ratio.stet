@@ -153,10 +153,6 @@ pub proof fn sign_keeps_order(a: Ratio, b: Ratio) {
   claim if a.at_most(b) { a.sign() <= b.sign() }
 }
 
-pub proof fn order_of_signs(x: Ratio) {
-  claim x.at_most(whole(0)) == (x.sign() <= 0) and whole(0).at_most(x) == (x.sign() >= 0)
-}
-
 pub proof fn plus_keeps_order(a: Ratio, b: Ratio, c: Ratio, d: Ratio) {
   require a.at_most(c), b.at_most(d)
   claim a.plus(b).at_most(c.plus(d))

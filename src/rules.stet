@@ -127,6 +127,8 @@ pub proof fn only_those_that_pass_can_spoil(
 
   values = meaning.values_where(number, filter, neighbors, snapshot, counts)
   algebra.fold_has_value(:plus, values)
+
+  // The same holds for a minimum and a maximum.
   algebra.fold_has_value(:lesser, values)
   algebra.fold_has_value(:greater, values)
 }

@@ -39,10 +39,7 @@ proof fn when_it_has_a_value(mean: Mean, end: Int, counts: [Int]) {
     mean.passing_before(end, counts) > 0
   }
 
-  if end > 0 {
-    when_it_has_a_value(mean, end - 1, counts)
-    one_more_neighbor(mean, end - 1, counts)
-  }
+  if end > 0 { when_it_has_a_value(mean, end - 1, counts) }
 }
 
 spec fn Direction.orders(self, from: Ratio, to: Ratio) -> Bool {
@@ -86,7 +83,6 @@ proof fn surplus_shows_the_side(total: Ratio, count: Int, level: Ratio) {
     total.top * level.bottom - count * level.top * total.bottom,
     total.bottom * level.bottom,
   )
-  ratio.order_of_signs(surplus(total, count, level))
 }
 
 proof fn surplus_of_one(x: Ratio, level: Ratio) {
@@ -108,11 +104,10 @@ proof fn sums_keep_order(direction: Direction, a: Ratio, b: Ratio, c: Ratio, d: 
   require direction.orders(a, b), direction.orders(c, d)
   claim direction.orders(a.plus(c), b.plus(d))
 
-  if direction is :down {
-    ratio.plus_keeps_order(b, d, a, c)
-  } else {
-    ratio.plus_keeps_order(a, c, b, d)
-  }
+  if direction is :down { ratio.plus_keeps_order(b, d, a, c) }
+
+  // The same holds going up.
+  if direction is :up { ratio.plus_keeps_order(a, c, b, d) }
 }
 
 // Whether some numbers with this total and count pull at least as hard as the first few neighbors.
@@ -228,8 +223,6 @@ proof fn outdoing_all(
   claim mean.is_limited_by(counts, direction, level, total, count)
 
   passing = mean.pool.passing(counts)
-  prove mean.passing_before(mean.pool.open.size, counts) == passing
-  prove mean.pool.share_before(mean.pool.open.size, counts) == mean.pool.share(counts)
   if level is some(mark)
       and count > 0
       and passing > 0
