@@ -46,15 +46,16 @@ don't matter, and `#` begins a comment. For a quote inside a station's name, wri
 | `bikes`, `docks`, `capacity` | This station's bikes, its empty docks, and the two together |
 | `bikes of "Old Mill"` | The same, of a named station |
 | `sum(X within 500m)`, `min(…)`, `max(…)` | X, worked out at each *other* station that's at most that far away in a straight line. The unit is `m` or `km`. |
+| `avg(X within 500m)` | The mean of X over those neighbors. Each weighs the same, whatever its capacity, and it's never rounded. |
 | `count(stations within 500m)` | How many of those neighbors there are |
-| `sum(X within 500m where C)`, and the same for `min`, `max` and `count` | The same, over only the neighbors that pass the condition C |
+| `sum(X within 500m where C)`, and the same for `min`, `max`, `avg` and `count` | The same, over only the neighbors that pass the condition C |
 | `( )`, then `-X`, then `*` `/`, then `+` `-` | Arithmetic, from the tightest binding to the loosest |
 | `<` `<=` `==` `!=` `>=` `>` | Comparisons, which can't be chained |
 | `not`, then `and`, then `or` | Logic, which binds more loosely still |
 
-A sum of no stations is 0. A minimum or maximum of no stations has no value, and nor does a division
-by zero, or anything that's worked out from one of those. **Every comparison with no value is
-false**, so `not` of it is true. The result's line says when the known counts show that this
+A sum of no stations is 0. A minimum, a maximum or an average of no stations has no value, and nor
+does a division by zero, or anything that's worked out from one of those. **Every comparison with no
+value is false**, so `not` of it is true. The result's line says when the known counts show that this
 happened. So `bikes / sum(bikes within 1km) > 0.5` is quiet at an empty station, even if the sum may
 be zero.
 
@@ -67,20 +68,25 @@ be zero.
     # The spare bikes at well-stocked neighbors.
     trigger spare at every station when sum(bikes - 10 within 500m where bikes > 10) >= 8
 
+    # The open neighbors are under a quarter full, on average.
+    trigger thin-area at every station
+      when avg(bikes / capacity within 500m where capacity > 0) < 0.25
+
 C is any condition, and runs to the closing bracket. Like X, it's worked out at each neighbor, and may
 name stations or hold other sums and counts. A neighbor that's left out adds nothing, not even a
 missing value, so a closed station can't spoil `min(bikes / capacity within 500m where capacity > 0)`.
-X makes no remark at a neighbor that the known counts leave out, but C makes remarks as any condition
-does.
+An average is shared among just the neighbors that pass. X makes no remark at a neighbor that the
+known counts leave out, but C makes remarks as any condition does.
 
-If no neighbor passes, a count or a sum is 0, and a minimum or a maximum has no value. When some are
-in reach and the known counts show that, the line says `no neighbors of "Hub" pass the filter`.
+If no neighbor passes, a count or a sum is 0, and a minimum, a maximum or an average has no value.
+When some are in reach and the known counts show that, the line says
+`no neighbors of "Hub" pass the filter`.
 
 An offline neighbor passes or fails by its count, which is the same in C, in X and in the rest of the
 trigger. With 12 docks, it adds 0, 10, 11 or 12 to `sum(bikes within 500m where bikes >= 10)`.
 
 A filtered number is **plain** if X and C read no station but the neighbor itself, and no offline
-neighbor has more than 100 docks.
+neighbor has more than 100 docks. An average can be plain, but a sum divided by a count isn't.
 
 - Compare a plain number with a known one by `<`, `<=`, `>=` or `>`. If every possible count gives the
   same answer, the result is fired or quiet, however many stations are offline. So is an `and`, an
@@ -119,14 +125,16 @@ filters, it's proved that:
 - An uncertain result names only offline stations, and leaves out none that matters: once they're
   counted, no other station can change the answer, even by passing or failing a filter.
 - A filtered number is worked out from just the neighbors that pass. If X has a value at each of
-  those, then so does the number, unless it's a minimum or a maximum and none passes.
+  those, then so does the number, unless it's a minimum, a maximum or an average and none passes.
+- A filtered average equals the sum over the neighbors that pass, divided by how many pass. So one
+  that's left out counts toward neither.
 - A comparison by `<`, `<=`, `>=` or `>` that has the same answer for every count is never
   uncertain, however many stations are offline, provided that it has no filter, and that each station
-  pushes it the same way wherever it's mentioned. That covers sums, differences, minimums and
-  maximums, and products and quotients of numbers that can't be negative, as long as each number is
-  sure to have a value. On the same terms, `==` and `!=` are covered where one side always stays
-  below the other, or always equals it. So is an `and`, an `or` or a `not` that such comparisons
-  settle. src/settled.stet has the exact terms.
+  pushes it the same way wherever it's mentioned. That covers sums, differences, minimums,
+  maximums and averages, and products and quotients of numbers that can't be negative, as long as
+  each number is sure to have a value. On the same terms, `==` and `!=` are covered where one side
+  always stays below the other, or always equals it. So is an `and`, an `or` or a `not` that such
+  comparisons settle. src/settled.stet has the exact terms.
 - If the reading of either file reports a mistake, no result is printed. Otherwise a run that
   succeeds prints the table of those results, and nothing else.
 
@@ -161,3 +169,7 @@ A plain filtered trigger on those 2,000 stations, with a radius of 1 km, takes u
 has 60 neighbors with up to 40 docks, and from half a second to 4 seconds with 250 neighbors of up to
 100 docks. Its time grows with the docks of the offline stations in reach. If every station has 100
 docks and is in reach of all the others, it takes from 5 seconds to half a minute.
+
+A sum or an average of fractions such as `bikes / capacity` can take longer, if its limit is close to
+the usual value and offline neighbors may pass or fail. With those 250 neighbors, such a sum took 9
+seconds and such an average 12. With all in reach, they took 38 and 44.
