@@ -128,15 +128,22 @@ filters, it's proved that:
   those, then so does the number, unless it's a minimum, a maximum or an average and none passes.
 - A filtered average equals the sum over the neighbors that pass, divided by how many pass. So one
   that's left out counts toward neither.
-- A comparison by `<`, `<=`, `>=` or `>` that has the same answer for every count is never
-  uncertain, however many stations are offline, provided that it has no filter, and that each station
-  pushes it the same way wherever it's mentioned. That covers sums, differences, minimums,
-  maximums and averages, and products and quotients of numbers that can't be negative, as long as
-  each number is sure to have a value. On the same terms, `==` and `!=` are covered where one side
-  always stays below the other, or always equals it. So is an `and`, an `or` or a `not` that such
-  comparisons settle. src/settled.stet has the exact terms.
-- If the reading of either file reports a mistake, no result is printed. Otherwise a run that
-  succeeds prints the table of those results, and nothing else.
+- If the reading of either file reports a mistake, no result is printed. A run that succeeds prints
+  one table, made from those results, and nothing else.
+
+It's also proved that offline stations, however many, don't block a simple comparison: if every count
+gives the same answer, the result is fired or quiet. A comparison is simple if all of these hold
+(src/settled.stet has the exact terms):
+
+- It has no filter.
+- Each offline station pushes it the same way wherever it's mentioned. That's true of
+  `avg(bikes within 500m) < 3`. It isn't true of `avg(bikes within 500m) < avg(bikes within 1km)`,
+  where a near neighbor raises both sides.
+- Every number in it is sure to have a value, and nothing that's multiplied or divided can be
+  negative.
+- If it uses `==` or `!=`, one side always stays below the other, or always equals it.
+
+The same goes for an `and`, an `or` or a `not` that such comparisons settle.
 
 The proofs don't show that a run finishes, or that it can't panic. That an uncertain result names at
 least one station is checked on every call.
@@ -145,16 +152,18 @@ These are only tested, mostly by comparing random triggers with a model that tri
 
 - Reading the two files, including the order in which operators bind, reading a count as a sum of
   ones, finding the mistakes and giving their lines.
-- The distance between two places. The proofs take that as given.
-- The wording of the table, including the remarks on numbers with no value.
+- The distance between two places, which decides who's a neighbor. The proofs take it as given.
+- Writing the table: that each result gets a line with the right word and names, and the right
+  remarks on numbers with no value.
 - That offline stations don't block a settled comparison with a negative factor, with a divisor that
   may be zero, or with counts that cancel.
-- That offline neighbors never block a comparison of a plain number that has only one possible
-  answer. Those tests turn the search off.
+- That offline neighbors don't block a comparison of a plain filtered number with a known one, by
+  `<`, `<=`, `>=` or `>`, if it has only one possible answer. Those tests turn the search off.
 - How far the search gets before it says that there were too many combinations. The proofs allow it
-  to say that of any condition that isn't settled in the way described above.
+  to say that of any condition that simple comparisons don't settle.
 - That a result doesn't name more stations than it should.
 
+## Limits and speed
 Apart from filters, one kind of comparison is left to the search even if no count appears twice, so
 it can run out of combinations beside four or more offline stations. It's certain only because counts
 are whole, so that some values can't be reached. Examples are `2 * sum(bikes within 1km) == 41`, and
