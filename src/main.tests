@@ -529,3 +529,52 @@ test "an offline neighbor has one count in an average's total and in how many sh
     """
   expect_results(hub_stations, triggers, stdout)
 }
+
+const thin = "trigger thin at every station when sum(bikes within 500m) < 10\n"
+
+fn expect_refusal(stations: Str, triggers: Str, stderr: Str) {
+  with_example(() => {
+    write_file("stations", stations)
+    expect run_triggers(triggers) == CommandResult { exit_code: 1, stderr }
+  })
+}
+
+test "ditto marks in an ignored column don't swallow a station" with scenarios {
+  stations = """
+    name,latitude,longitude,capacity,bikes,note
+    A,0,0,20,1,new
+    B,0,0,20,2,"
+    C,0,0,20,18,"
+
+    """
+  expect_refusal(stations, thin, "stations:3: a quote isn't closed\n")
+}
+
+test "an open quote is reported on its own line, and not at the next quote" with scenarios {
+  stations = """
+    name,latitude,longitude,capacity,bikes
+    "Main St, North,0,0,20,1
+    B,0,0,20,1
+    C,0,0,20,1
+    "Pier, East",0,0,20,1
+
+    """
+  expect_refusal(stations, thin, "stations:2: a quote isn't closed\n")
+}
+
+test "a quoted cell may hold commas and quotes" with scenarios {
+  stations = """
+    name,latitude,longitude,capacity,bikes,note
+    "Main St, North",0,0,20,1,"new, by the pier"
+    B,0,0,20,2,\"\"\"\"
+    C,0,0,20,18,""
+
+    """
+  stdout = """
+    quiet  thin  Main St, North
+    quiet  thin  B
+    fired  thin  C
+
+    """
+  expect_results(stations.replace("\n", "\r\n"), thin, stdout)
+}
