@@ -74,3 +74,37 @@ test "a count is never guessed" {
   expect problem(header + "A,0,0,10,{bikes}")
     == "2: bikes must be `offline` or a whole number from 0 to the capacity, 10, but it's \"{bikes}\""
 }
+
+// Each of these goes in place of the `_`.
+const whole_cells: List<Text> = ["_", "\"_\"", "\"_, north\"", "\"\"\"_\"\"\""]
+const open_cells: List<Text> = ["\"", "\"_", "\"_, north", "\"_\"\"", "\"\"\""]
+const stray_cells: List<Text> = ["\"", "_\"", "\"_", "\"_\""]
+
+test "every row becomes a station, or the first line with an open quote is refused" (seed: u64) {
+  var rng = random.new(seed)
+  var rows = model.city_file(model.random_city(edit rng))
+    .lines()
+    .map(line => line.split(',').map(cell => "{cell}"))
+  note_column = rng.below(6)
+  for edit row in rows {
+    row.insert(note_column, model.pick(edit rng, whole_cells).replace("_", "note"))
+  }
+
+  // The header or a row may open a quote in any column, and the lines below may seem to close it.
+  wrong = rng.below(rows.size + 1)
+  for at, edit row in rows {
+    column = if rng.below(2) == 0 { note_column } else { rng.below(6) }
+    if at < wrong { continue }
+    if at == wrong and column < note_column { row[note_column] = "note" }
+    form = model.pick(edit rng, if at == wrong { open_cells } else { stray_cells })
+    row[column] = form.replace("_", row[column].replace("\"", ""))
+  }
+
+  ending = model.pick(edit rng, ["\n", "\r\n", "\n\n"])
+  text = rows.map(row => row.join(",")).join(ending) + model.pick(edit rng, ["", ending])
+  if wrong == rows.size {
+    expect read(text).stations.size == rows.size - 1
+  } else {
+    expect problem(text) == "{1 + wrong * ending.count("\n")}: a quote isn't closed"
+  }
+}
