@@ -18,6 +18,7 @@ None.
 6. A mistake in either file is reported with its line, and no trigger gets a result.
 7. A neighbor that a filter leaves out adds nothing to the number, not even a missing value. It
    counts neither toward an average's total nor toward how many that's shared among.
+8. Every row of a snapshot becomes a station, or the snapshot is refused at the line that's wrong.
 
 ## Other rules
 - Results come in the order of the triggers, and then of the snapshot's stations.

@@ -29,6 +29,9 @@ are in degrees, and `bikes` is a count or the word `offline`.
     Market St,37.7900,-122.4000,20,1
     Old Mill,37.7900,-122.3970,12,offline
 
+A cell may be in double quotes, and can then hold commas, and `""` for a quote. In every column, and
+in the header, it has to close on the line where it opens. So a note can't run to a second line.
+
 ## Triggers
 
     # Nearly empty, and the neighbors have few bikes between them.

@@ -22,12 +22,36 @@ pub fn read(text: Str) -> Snapshot {
   }
 }
 
+// Reads a row from each line that isn't blank. CSV lets a quoted cell run on to later lines, but
+// then two stray quotes would swallow the rows between them.
+type Rows { lines: List<Str>, lines_read: Size = 0, reader: csv.LineReader, line: Size = 1 }
+
+fn Rows.new(text: Str) -> Rows {
+  var reader = csv.line_reader(',')
+  reader.max_row_bytes = text.size + 1  // A line may be of any length.
+  Rows { lines: text.lines(), reader }
+}
+
+fn Rows.next(edit self) -> Bool {
+  while @lines.get(@lines_read) is some(text) {
+    @lines_read += 1
+    var found = @reader.add_line(text)
+    if @reader.is_mid_row() { found = @reader.end() }
+    if found is :need_input { continue }
+    @line = @lines_read
+    if found is :invalid(kind) { fail csv.ParseError { line: @line, kind } }
+    return true
+  }
+
+  false
+}
+
 // The header is read here, since `csv.named_reader` refuses any name that's repeated, even if it's
 // one to ignore.
 fn read_rows(text: Str) -> Snapshot {
-  var rows = csv.reader(text, ',')
+  var rows = Rows(text)
   header: List<Text> = if rows.next() {
-    rows.row.map(name => name.trim().lower_ascii())
+    rows.reader.row.map(name => name.trim().lower_ascii())
   } else {
     []
   }
@@ -45,11 +69,11 @@ fn read_rows(text: Str) -> Snapshot {
 
   var stations = List<Station>(), by_name = Map<Text, Size>()
   while rows.next() {
-    if rows.row.size != header.size {
+    if rows.reader.row.size != header.size {
       fail csv.ParseError { line: rows.line, kind: :wrong_cell_count }
     }
 
-    station = read_station(Row { header, cells: rows.row, line: rows.line })
+    station = read_station(Row { header, cells: rows.reader.row, line: rows.line })
     if by_name.has(station.name) {
       fail mistake(rows.line, "\"{station.name}\" is listed twice")
     }
