@@ -578,3 +578,53 @@ test "a quoted cell may hold commas and quotes" with scenarios {
     """
   expect_results(stations.replace("\n", "\r\n"), thin, stdout)
 }
+
+// A hub with one neighbor that holds these bikes, and offline ones with these capacities.
+fn beside_offline(known_bikes: Int, capacities: [Int]) -> Text {
+  var stations = "name,latitude,longitude,capacity,bikes\nHub,0,0,20,1\n"
+  stations.add("Known,0.001,0,20,{known_bikes}\n")
+  for at, capacity in capacities {
+    stations.add("N{at + 1},0.002,0.{(at + 1).zero_pad(4)},{capacity},offline\n")
+  }
+
+  stations
+}
+
+fn names_up_to(prefix: Str, last: Size) -> Text {
+  List.filled_by(last, at => "\"{prefix}{at + 1}\"").join(", ")
+}
+
+test "an offline depot doesn't block a settled sum" with scenarios {
+  triggers = """
+    trigger spare at "Hub" when sum(bikes - 10 within 500m where bikes > 10) >= 8
+    trigger short at "Hub" when sum(bikes - 10 within 500m where bikes > 10) < 8
+    trigger more at "Hub" when sum(bikes - 10 within 500m where bikes > 10) >= 9
+    trigger most at "Hub" when sum(bikes - 10 within 500m where bikes > 10) <= 228
+    """
+  stdout = """
+    fired      spare  Hub
+    quiet      short  Hub
+    uncertain  more   Hub  depends on offline {names_up_to("N", 12)}
+    fired      most   Hub
+
+    """
+  expect_results(beside_offline(18, [120] + List.filled(11, 20)), triggers, stdout)
+}
+
+test "offline depots don't block a settled average" with scenarios {
+  triggers = """
+    trigger low at "Hub" when avg(bikes within 500m where bikes < 5) < 5
+    trigger top at "Hub" when avg(bikes within 500m where bikes < 5) >= 4
+    trigger open at "Hub" when avg(bikes within 500m where bikes < 5) > 3
+    trigger spare at "Hub" when sum(bikes - 10 within 500m where bikes > 10) >= 0
+    """
+  stdout = """
+    fired      low    Hub
+    quiet      top    Hub
+    uncertain  open   Hub  depends on offline {names_up_to("N", 6)}
+    fired      spare  Hub
+
+    """
+  capacities = each(List.filled(6, 101), [101, 150, 300, 999, 1000, 1000])
+  expect_results(beside_offline(3, capacities), triggers, stdout)
+}
