@@ -377,6 +377,37 @@ test "a plain minimum, maximum or average says just when no neighbor can pass" (
   }
 }
 
+test "all that's promised of a plain number holds beside a depot of up to 1,000 docks" (seed: u64) {
+  var rng = random.new(seed)
+  city: List<Dock> = [
+    Dock { north: 0, east: 0, capacity: 9, bikes: 0 },
+    Dock { north: 0, east: 0, capacity: min(101 + rng.below(1200), 1000), bikes: none },
+    Dock { north: 1, east: 0, capacity: 1, bikes: none },
+    Dock { north: 2, east: 0, capacity: 20, bikes: rng.below(21) },
+  ]
+
+  (stations, worlds) = (snapshot.read(model.city_file(city)), model.worlds(city))
+  amount = model.random_plain_amount(edit rng)
+  :among(_, _, meters, filter) | :counting(meters, some(filter)) = amount else return
+  can_pass = Question.comparing(:counting(meters, filter), ">", :halves(0))
+  is_empty = not worlds.any(world => can_pass.holds(city, world, 0))
+  depot_passes = worlds.map(world => filter.holds(city, world, 1))
+  for limit in amount.extremes(city, 0) + [:halves(2)] {
+    question = Question.comparing(amount, model.pick(edit rng, ["<", "<=", ">=", ">"]), limit)
+    outcome = outcomes_of(question.source(:where_needed), stations, effort: 0)[0]
+    answers = worlds.map(world => question.holds(city, world, 0))
+    expect (outcome.verdict is :fired) == not answers.has(false)
+    expect (outcome.verdict is :quiet) == not answers.has(true)
+    expect outcome.verdict is not :uncertain(Doubt { gave_up: true, .. })
+    if named(outcome.verdict).has(1) {
+      expect depot_passes.has(true) and (amount is :among(_, _, _, _) or depot_passes.has(false))
+    }
+
+    expect outcome.gaps.has(:none_pass(0))
+      == (is_empty and amount is :among("min" | "max" | "avg", _, _, _))
+  }
+}
+
 test "a plain comparison is settled beside any number of offline stations with 100 docks" {
   var city = List.filled(300, Dock { north: 1, east: 0, capacity: 100, bikes: none })
   city.insert(0, Dock { north: 0, east: 0, capacity: 9, bikes: 0 })
