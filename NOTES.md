@@ -41,5 +41,5 @@ None.
 - A run has no time limit.
 - `avg`, `count`, `stations` and `where` aren't reserved, so a trigger may have one as its name.
 - For remarks, the known counts leave out an offline neighbor that fails the filter at each of its
-  own counts. If it has over 100 docks, or the filter turns on another offline station, that may go
-  unnoticed. X may then make a remark there, and the line may not say that no neighbors pass.
+  own counts. If it has over 1,000 docks, or the filter turns on another offline station, that may
+  go unnoticed. X may then make a remark there, and the line may not say that no neighbors pass.

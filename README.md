@@ -89,7 +89,7 @@ An offline neighbor passes or fails by its count, which is the same in C, in X a
 trigger. With 12 docks, it adds 0, 10, 11 or 12 to `sum(bikes within 500m where bikes >= 10)`.
 
 A filtered number is **plain** if X and C read no station but the neighbor itself, and no offline
-neighbor has more than 100 docks. An average can be plain, but a sum divided by a count isn't.
+neighbor has more than 1,000 docks. An average can be plain, but a sum divided by a count isn't.
 
 - Compare a plain number with a known one by `<`, `<=`, `>=` or `>`. If every possible count gives the
   same answer, the result is fired or quiet, however many stations are offline. So is an `and`, an

@@ -5,7 +5,7 @@ import ./height { Height }
 import ./share { ExactShare, Extent, Share }
 
 // The most docks that a station may have for its shares to be listed.
-const max_docks = 100
+const max_docks = 1000
 
 // The extent and the height are kept, since they're needed again and again.
 pub type Lookup {

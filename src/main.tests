@@ -628,3 +628,13 @@ test "offline depots don't block a settled average" with scenarios {
   capacities = each(List.filled(6, 101), [101, 150, 300, 999, 1000, 1000])
   expect_results(beside_offline(3, capacities), triggers, stdout)
 }
+
+// This takes most of the search's limit, so it can't spare any for the probe.
+test "a depot doesn't cut short a search that settles the trigger" with scenarios {
+  triggers = """
+    trigger t at "Hub"
+      when bikes of "N1" * bikes of "N2" == bikes of "N2" * bikes of "N1"
+        or count(stations within 500m where capacity > 100 and bikes > 75) >= 1
+    """
+  expect_results(beside_offline(3, [80, 80, 150]), triggers, "fired  t  Hub\n")
+}

@@ -88,9 +88,10 @@ fn examine(formula: Formula, spans: [Span], effort: Size) -> Verdict {
   when_full = answer_for(formula, spans.map(span => span.high), spans)
   if when_empty != when_full { return :uncertain(Doubt { stations, gave_up: false }) }
 
-  var splits_left: Size = effort / stations.size
+  // The probe has splits of its own, so that a wrong guess can't keep the search from finishing.
+  var splits_left: Size = effort / stations.size, probe_splits_left = splits_left
   if probe.toward(not when_empty, formula, spans) is some(narrowed)
-      and search(formula, narrowed, when_empty, edit splits_left) is :exception {
+      and search(formula, narrowed, when_empty, edit probe_splits_left) is :exception {
     return :uncertain(Doubt { stations, gave_up: false })
   }
 
