@@ -638,3 +638,26 @@ test "a depot doesn't cut short a search that settles the trigger" with scenario
     """
   expect_results(beside_offline(3, [80, 80, 150]), triggers, "fired  t  Hub\n")
 }
+
+const outage_stations: [u8] = embed "../test/outage.csv"
+const district_stations: [u8] = embed "../test/district.csv"
+
+fn expect_all_offline_named(file: [u8], trigger: Str, heading: Str) {
+  stations = file.utf8() else panic("it's text")
+  names =
+    stations.lines().filter(row => row.ends_with(",offline")).map(row => "\"{row.cut(',').0}\"")
+  expect_results(stations, trigger, "{heading}  depends on offline {names.join(", ")}\n")
+}
+
+test "nearly empty beside well-stocked neighbors doesn't run out in an outage" with scenarios {
+  trigger = `trigger stocked at "Hub" when bikes <= 2 and avg(bikes / capacity within 1km) > 0.5`
+  expect_all_offline_named(outage_stations, trigger, "uncertain  stocked  Hub")
+}
+
+test "a neighborhood against its district doesn't run out" with scenarios {
+  trigger = """
+    trigger emptier at "S2"
+      when avg(bikes / capacity within 500m) < avg(bikes / capacity within 3km)
+    """
+  expect_all_offline_named(district_stations, trigger, "uncertain  emptier  S2")
+}
