@@ -446,3 +446,59 @@ test "a filtered condition that's open beside many offline stations doesn't run 
   triggers = parser.parse("trigger t at \"s0\" when {condition}", stations)
   expect run(triggers, stations)[0].verdict is :uncertain(Doubt { gave_up: false, .. })
 }
+
+fn random_field(edit rng: random.Rng) -> Amount {
+  :field(model.pick(edit rng, ["bikes", "docks"]), none)
+}
+
+fn random_aggregate(edit rng: random.Rng, names: [Text]) -> Amount {
+  divisor = Amount.arithmetic(:field("capacity", none), "+", :halves(2))
+  field = random_field(edit rng)
+  inner: Amount = if rng.below(2) == 0 { field } else { :arithmetic(field, "/", divisor) }
+  :around(model.pick(edit rng, names), inner, model.random_radius(edit rng))
+}
+
+fn random_inequality(edit rng: random.Rng, amount: Amount) -> Question {
+  limit = Amount.arithmetic(:halves(rng.below(9)), "-", :halves(2))
+  question = Question.comparing(amount, model.pick(edit rng, ["<", "<=", ">=", ">"]), limit)
+  if rng.below(4) == 0 { :denying(question) } else { question }
+}
+
+// Once like terms are collected, each count appears once. It may push either way.
+fn one_way_question(edit rng: random.Rng) -> Question {
+  own = random_field(edit rng)
+  nearby: Amount = if rng.below(2) == 0 {
+    random_aggregate(edit rng, model.aggregates)
+  } else {
+    inner = random_aggregate(edit rng, ["sum", "avg"])
+    :arithmetic(inner, "-", random_aggregate(edit rng, ["sum", "avg"]))
+  }
+
+  if rng.below(2) == 0 {
+    left = random_inequality(edit rng, own)
+    return :joining(left, model.pick(edit rng, ["and", "or"]), random_inequality(edit rng, nearby))
+  }
+
+  total = random_aggregate(edit rng, model.aggregates)
+  positive = Amount.arithmetic(own, "+", :halves(2))
+  factor: Amount = if rng.below(2) == 0 { positive } else { :opposite(positive) }
+  random_inequality(edit rng, match rng.below(2) {
+    0 => :arithmetic(nearby, model.pick(edit rng, ["+", "-"]), own)
+    else => :arithmetic(total, model.pick(edit rng, ["*", "/"]), factor)
+  })
+}
+
+test "a condition that each count pushes one way is decided with no search" (seed: u64) {
+  var rng = random.new(seed)
+  for _ in 0..5 {
+    city = model.random_city(edit rng)
+    question = one_way_question(edit rng)
+    stations = snapshot.read(model.city_file(city))
+    for here, outcome in outcomes_of(question.source(:where_needed), stations, effort: 0) {
+      answers = model.worlds(city).map(world => question.holds(city, world, here))
+      expect (outcome.verdict is :fired) == not answers.has(false)
+      expect (outcome.verdict is :quiet) == not answers.has(true)
+      expect outcome.verdict is not :uncertain(Doubt { gave_up: true, .. })
+    }
+  }
+}
