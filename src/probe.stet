@@ -1,15 +1,17 @@
-// Looks for counts that change a formula's answer, where it has filtered numbers. Those needn't be
-// at their least or their greatest when a station is empty or full.
+// Looks for counts that change a formula's answer, where all stations empty and all full don't.
+// It may need some of each, and a filtered number may need a count in between.
 import ./formula { Formula, Span, Term, fits }
 import ./lookup { Lookup }
 import ./mean { Mean }
+import ./pull { lie_within }
 
 // For each station, the counts at which one of its shares is at an extreme.
 type Candidates = Map<Size, List<Int>>
 
-// Gives each listed station in turn a count that leaves room for the answer, and returns the spans
-// that are left. This is a guess, but it's right for one comparison of a plain number, whose
-// estimate is exact. Returns none if it gets stuck, or no station is listed.
+// Pins the stations that push the formula just one way, gives each listed station in turn a count
+// that leaves room for the answer, and returns the spans that are left. The second step is a guess,
+// but it's right for one comparison of a plain number, whose estimate is exact. Returns none if it
+// gets stuck, or has nothing to narrow.
 pub fn toward(answer: Bool, formula: Formula, spans: [Span]) -> List<Span>? {
   claim if result is some(narrowed) {
     every counts: List<Int> {
@@ -17,13 +19,14 @@ pub fn toward(answer: Bool, formula: Formula, spans: [Span]) -> List<Span>? {
     }
   }
 
+  pinned = pull.pin(answer, formula, spans)
   lookups = in_formula(formula)
-  if lookups.is_empty() { return none }
+  if lookups.is_empty() and pinned == spans { return none }
 
   // Where two comparisons compete for the stations, it helps to begin with what the first one
   // needs.
-  narrow(answer, formula, spans, candidates(lookups, greatest_first: true))
-    else narrow(answer, formula, spans, candidates(lookups, greatest_first: false))
+  narrow(answer, formula, pinned, candidates(lookups, greatest_first: true))
+    else narrow(answer, formula, pinned, candidates(lookups, greatest_first: false))
 }
 
 fn candidates(lookups: [read Lookup], greatest_first: Bool) -> Candidates {
@@ -57,11 +60,6 @@ fn narrow(answer: Bool, formula: Formula, spans: [Span], choices: Candidates) ->
   }
 
   narrowed
-}
-
-spec fn lie_within(inner: [Span], outer: [Span]) -> Bool {
-  inner.size == outer.size
-    and every i, span in inner { outer[i].low <= span.low and span.high <= outer[i].high }
 }
 
 fn in_formula(formula: Formula) -> List<read Lookup> {

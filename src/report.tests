@@ -502,3 +502,14 @@ test "a condition that each count pushes one way is decided with no search" (see
     }
   }
 }
+
+test "a few counts that aren't at an end are found beside many offline stations" {
+  city = List.filled(200, Dock { north: 0, east: 0, capacity: 30, bikes: none })
+  stations = snapshot.read(model.city_file(city))
+  condition = each(
+    "bikes == 1 and avg(bikes / capacity within 1km) > 0.9",
+    "bikes >= 1 and bikes <= 3 and not max(docks within 1km) > 2",
+  )
+  triggers = parser.parse("trigger t at \"s0\" when {condition}", stations)
+  expect run(triggers, stations)[0].verdict is :uncertain(Doubt { gave_up: false, .. })
+}
