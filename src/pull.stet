@@ -1,4 +1,5 @@
 // Works out which way each offline station's count has to move to bring a formula to an answer.
+import ./blame
 import ./formula { Comparison, Formula, Span, Term }
 import ./mean { Mean }
 import ./range { Range }
@@ -7,7 +8,7 @@ import ./range { Range }
 type Pull = down | up | either
 
 // Empties each station that can only help by going down, and fills each that can only help by going
-// up. If any counts give the answer, some still do.
+// up. Unless a divisor may be zero, that loses no way to reach the answer.
 pub fn pin(answer: Bool, formula: Formula, spans: [Span]) -> List<Span> {
   claim lie_within(result, spans)
 
@@ -49,10 +50,7 @@ fn Pulls.add_term(edit self, term: Term, pull: Pull) {
   match term {
     :constant(_) | :no_value => {}
     :bikes(station) => @add_station(station, pull)
-    :reciprocal(inner) => {
-      may_be_zero = inner.range(@spans).reciprocal() is :anything
-      @add_term(inner, through(pull, if may_be_zero { :either } else { :down }))
-    }
+    :reciprocal(inner) => @add_divisor(inner, pull)
     :combined(:times, left, right) => {
       @add_term(left, through(pull, sign_of(right.range(@spans))))
       @add_term(right, through(pull, sign_of(left.range(@spans))))
@@ -70,6 +68,16 @@ fn Pulls.add_term(edit self, term: Term, pull: Pull) {
         }
       }
     }
+  }
+}
+
+fn Pulls.add_divisor(edit self, divisor: Term, pull: Pull) {
+  may_change_sign = sign_of(divisor.range(@spans)) is :either
+  @add_term(divisor, through(pull, if may_change_sign { :either } else { :down }))
+
+  // Pinning all of its stations could make it zero, so one is left for the search.
+  if blame.stations_behind(:compared(:equal, divisor), @spans).first() is some(station) {
+    @add_station(station, :either)
   }
 }
 

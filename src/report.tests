@@ -509,6 +509,9 @@ test "a few counts that aren't at an end are found beside many offline stations"
   condition = each(
     "bikes == 1 and avg(bikes / capacity within 1km) > 0.9",
     "bikes >= 1 and bikes <= 3 and not max(docks within 1km) > 2",
+    "bikes / sum(bikes within 1km) > 0.5",
+    "bikes / (0 - sum(bikes within 1km)) <= -30",
+    "docks / max(docks within 1km) > 2",
   )
   triggers = parser.parse("trigger t at \"s0\" when {condition}", stations)
   expect run(triggers, stations)[0].verdict is :uncertain(Doubt { gave_up: false, .. })
