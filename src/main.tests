@@ -661,3 +661,21 @@ test "a neighborhood against its district doesn't run out" with scenarios {
     """
   expect_all_offline_named(district_stations, trigger, "uncertain  emptier  S2")
 }
+
+test "an unfinished trigger isn't blamed on a comment below it" with scenarios {
+  triggers = """
+    trigger refill at every station
+      when bikes <
+
+    # Off for the winter:
+    # trigger beach at every station when docks < 3
+
+    """
+  stderr = """
+    triggers:2:15: expected a number, `bikes`, `docks`, `capacity`, `sum`, `min`, `max`, `avg`, `count` or `(`, but found the end of the file
+        when bikes <
+                    ^
+
+    """
+  expect_refusal(hub_stations, triggers, stderr)
+}
