@@ -1,3 +1,6 @@
+import random
+import ./model
+
 const stations = "name,latitude,longitude,capacity,bikes\nA,0,0,9,1\n\"The \"\"B\"\" #2\",0,0,9,1\n"
 
 fn triggers_in(text: Str) -> List<Trigger> { parse(text, snapshot.read(stations)) }
@@ -116,4 +119,39 @@ test "deep nesting is refused" {
   expect problem_in(
     each("(", "not ", "-", "sum(", "avg(", "count(stations within 1m where ").repeat(100_000)
   ).ends_with("this is nested too deeply")
+}
+
+const endings: List<Text> = [
+  "\n",
+  " \t",
+  "  # urgent",
+  "\n\n# trigger u at \"A\" when 1 < 2\n",
+  "#\"\n",
+  "\n  # é #",
+]
+
+fn random_ending(edit rng: random.Rng) -> Text {
+  List.filled_by(rng.below(4), _ => model.pick(edit rng, endings)).join("")
+}
+
+test "a file that ends early is reported after its last word, whatever follows" (seed: u64) {
+  var rng = random.new(seed)
+  question = model.random_question(edit rng, 1, 1).source(:where_needed)
+  whole = "trigger t at \"s0\" when {question}".replace("(", "( ").replace(")", " )")
+  var text = ""
+  for word in whole.words() {
+    text.add("{random_ending(edit rng)}{model.pick(edit rng, ["\n", "\n  "])}")
+    text.add(word.replace("s0", `The ""B"" #2`))
+    found = problem(text + random_ending(edit rng))
+    expect found == problem(text)
+    if found.ends_with("the end of the file") {
+      lines = text.lines()
+      expect found.starts_with("{lines.size}:{lines[lines.size - 1].size + 1}: ")
+    }
+  }
+}
+
+test "a file that ends as it gets too deep is reported there too" {
+  condition = "-".repeat(each(198..201)) + "("
+  expect problem_in(condition + "\n# a comment") == problem_in(condition)
 }
