@@ -17,7 +17,7 @@ type Parsed { offset: Size, expression: Expression }
 
 // Fails with a `scan.ParseError` at the first mistake.
 pub fn parse(text: Str, snapshot: Snapshot) -> List<Trigger> {
-  var parser = Parser { input: scan.new(text, scan.Comments { line: "#" }), snapshot }
+  var parser = Parser { input: scanner(text), snapshot }
   var triggers = List<Trigger>(), names = Set<Text>()
   while parser.input.skip_to_token() is not none {
     if not parser.eat("trigger") {
@@ -27,7 +27,7 @@ pub fn parse(text: Str, snapshot: Snapshot) -> List<Trigger> {
     }
 
     trigger = parser.trigger(edit names) catch TooDeep(_) {
-      fail parser.input.error("this is nested too deeply")
+      fail parser.error("this is nested too deeply")
     }
 
     triggers.push(trigger)
@@ -35,6 +35,8 @@ pub fn parse(text: Str, snapshot: Snapshot) -> List<Trigger> {
 
   triggers
 }
+
+fn scanner(text: Str) -> Scanner { scan.new(text, scan.Comments { line: "#" }) }
 
 fn Parser.trigger(edit self, edit names: Set<Text>) -> Trigger {
   start = @token_offset()
@@ -283,7 +285,27 @@ fn Parser.unexpected(self, wanted: Str) -> scan.ParseError {
     none => "the end of the file"
   }
 
-  // At the end of the file, point just after the last text, and not at a blank line below it.
-  offset = if @input.is_at_end() { @input.text.trim_end().size } else { @input.offset() }
-  @input.error_at(offset, "expected {wanted}, but found {found}")
+  @error("expected {wanted}, but found {found}")
+}
+
+// At the end of the file, this points just after the last word or sign, and not at a comment or a
+// blank line below it.
+fn Parser.error(self, message: Str) -> scan.ParseError {
+  offset = if @input.is_at_end() { end_of_last_token(@input.text) } else { @input.offset() }
+  @input.error_at(offset, message)
+}
+
+// This reads from the start, since a `#` in a station's name doesn't begin a comment.
+fn end_of_last_token(text: Str) -> Size {
+  var input = scanner(text), end: Size = 0
+  while input.skip_to_token() is not none {
+    if input.next() == '"' {
+      _ = input.eat_until('"')
+      _ = input.next()
+    }
+
+    end = input.offset()
+  }
+
+  end
 }
