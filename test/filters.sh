@@ -1,6 +1,6 @@
 #!/bin/sh
 # Runs plain filtered triggers at each of 2,000 stations, a tenth of them offline, with a radius of
-# 1 km. Each takes about a second, and the limit leaves room for a slow machine.
+# 1 km. Each takes a few seconds at most, and the limit leaves room for a slow machine.
 set -eu
 
 # A grid of 40 by 50 stations with 100 docks, 167 m apart, so most have 108 neighbors. A block of
@@ -49,4 +49,10 @@ expect_results 'count(stations within 1km where bikes == 7) >= 30
 
 # Every station has an online neighbor, so these averages always have a value.
 expect_results 'avg(bikes / capacity within 1km where bikes >= 50) >= 0.5' 0 fired
+expect_results 'avg(bikes within 1km where bikes < 51 or docks == 7) <= 50' "$(beside_offline 1)" fired
+
+# The offline block becomes depots of 1,000 docks, the most that a plain number allows.
+sed 's/,100,offline$/,1000,offline/' stations > depots
+mv depots stations
+expect_results 'sum(bikes within 1km where bikes < 5) <= 160' "$(beside_offline 41)" fired
 expect_results 'avg(bikes within 1km where bikes < 51 or docks == 7) <= 50' "$(beside_offline 1)" fired
