@@ -23,9 +23,12 @@ None.
 ## Other rules
 - Results come in the order of the triggers, and then of the snapshot's stations.
 - Only the first mistake is reported, and the snapshot is checked before the triggers.
+- If a trigger file ends where more was expected, the mistake points just after the last word or
+  sign, whatever comments or blank lines follow.
 - Naming a station that the snapshot lacks is a mistake, and so is using a trigger's name twice.
 - A line of a trigger file may end with LF, CR LF, CR or any other of Unicode's line breaks, so a
-  trigger can't name a station whose name contains one. The snapshot's lines end with LF or CR LF.
+  trigger can't name a station whose name contains one. The snapshot's lines end with LF or CR LF,
+  so a lone CR inside quotes is part of the cell.
 - A trigger's name has letters, digits, `_` and `-`. Combining marks, such as Hindi's vowel signs,
   don't count as letters.
 - Station names match exactly, including case, once the spaces around a CSV cell are dropped. Column

@@ -105,9 +105,11 @@ An offline station has one count, however often it's mentioned. So `bikes + dock
 `bikes < 5 or bikes >= 5` both fire at an offline station.
 
 Like terms are collected first, and then each number is given a range. If that doesn't settle the
-condition, a search splits the offline stations' ranges until it does. The search has a limit, which
-covers every combination of three stations with 20 docks, and usually far more. If it runs out, the
-result is uncertain and adds "too many combinations to try them all".
+condition, each offline station that pushes it just one way is tried empty and full, which is often
+enough to show that it's uncertain. Otherwise a search splits the offline stations' ranges until
+it's settled. The search has a limit, which covers every combination of three stations with 20 docks,
+and usually far more. If it runs out, the result is uncertain and adds "too many combinations to try
+them all".
 
 An uncertain result names every station whose count could change the answer. It leaves out those in
 a part that's already settled, and those too small to affect the comparison of a minimum or a
@@ -154,7 +156,7 @@ least one station is checked on every call.
 These are only tested, mostly by comparing random triggers with a model that tries every count:
 
 - Reading the two files, including the order in which operators bind, reading a count as a sum of
-  ones, finding the mistakes and giving their lines.
+  ones, making a station of every row, finding the mistakes and giving their lines.
 - The distance between two places, which decides who's a neighbor. The proofs take it as given.
 - Writing the table: that each result gets a line with the right word and names, and the right
   remarks on numbers with no value.
@@ -162,6 +164,8 @@ These are only tested, mostly by comparing random triggers with a model that tri
   may be zero, or with counts that cancel.
 - That offline neighbors don't block a comparison of a plain filtered number with a known one, by
   `<`, `<=`, `>=` or `>`, if it has only one possible answer. Those tests turn the search off.
+- That a condition needs no search if each offline station pushes it the same way wherever it's
+  mentioned, and it has no filter, no `==` or `!=`, and no divisor that may be zero.
 - How far the search gets before it says that there were too many combinations. The proofs allow it
   to say that of any condition that simple comparisons don't settle.
 - That a result doesn't name more stations than it should.
@@ -173,14 +177,30 @@ are whole, so that some values can't be reached. Examples are `2 * sum(bikes wit
 a limit on a quotient that turns on just how close to zero its divisor can come.
 
 With 2,000 stations, a tenth of them offline, a trigger at every station takes under a second for a
-radius of 1 km, and about 7 seconds if the radius covers the city. Each search that runs out adds
-about a tenth of a second, and an aggregate inside another multiplies the work by the number of
-neighbors. Either can add up to a minute or more, and nothing is printed until the run is done.
+radius of 1 km, and about 5 seconds if the radius covers the city. Here are some measured times, with
+10 to 40 docks at each station, and about 60 neighbors within 1 km:
+
+| Condition | A tenth offline | All offline |
+|-|-|-|
+| `bikes <= 2 and avg(bikes / capacity within 1km) > 0.5` | 0.2 s | 0.6 s |
+| `bikes / sum(bikes within 1km) > 0.5` | 0.1 s | 1.2 s |
+| `avg(bikes / capacity within 500m) < avg(bikes / capacity within 3km)` | 1.3 s | 4 s |
+| The same, with `20km` for `3km` | 5 s | 20 s |
+
+Many offline stations that each push a condition both ways are left to the search, as when one
+average is divided by another, and so are those of a minimum that's a divisor. In a wide outage, that
+can take from 20 seconds to over a minute. Each search that runs out adds about a tenth of a second,
+or over a second with filtered averages of fractions, and an aggregate inside another multiplies the
+work by the number of neighbors. Either can add up to a minute or more, and nothing is printed until
+the run is done.
 
 A plain filtered trigger on those 2,000 stations, with a radius of 1 km, takes under a second if each
 has 60 neighbors with up to 40 docks, and from half a second to 4 seconds with 250 neighbors of up to
 100 docks. Its time grows with the docks of the offline stations in reach. If every station has 100
 docks and is in reach of all the others, it takes from 5 seconds to half a minute.
+
+Twenty offline depots of 1,000 docks among those stations add a tenth or two of a second. If every
+station has 1,000 docks, it takes 1 to 3 seconds with 60 neighbors, and 40 to 100 with all in reach.
 
 A sum or an average of fractions such as `bikes / capacity` can take longer, if its limit is close to
 the usual value and offline neighbors may pass or fail. With those 250 neighbors, such a sum took 9

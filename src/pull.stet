@@ -75,7 +75,7 @@ fn Pulls.add_divisor(edit self, divisor: Term, pull: Pull) {
   may_change_sign = sign_of(divisor.range(@spans)) is :either
   @add_term(divisor, through(pull, if may_change_sign { :either } else { :down }))
 
-  // Pinning all of its stations could make it zero, so one is left for the search.
+  // If it may be zero, pinning all of its stations could make it so. One is left for the search.
   if blame.stations_behind(:compared(:equal, divisor), @spans).first() is some(station) {
     @add_station(station, :either)
   }
