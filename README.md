@@ -23,7 +23,8 @@ or a file that can't be read as UTF-8, and with 3 if the output couldn't be writ
 
 ## The snapshot
 A CSV file with these columns, in any order. Others are ignored. Names have to be unique, locations
-are in degrees, and `bikes` is a count or the word `offline`.
+are in degrees, and `bikes` is a count or the word `offline`. The last line needn't end with a line
+break.
 
     name,latitude,longitude,capacity,bikes
     Market St,37.7900,-122.4000,20,1
@@ -191,8 +192,8 @@ Many offline stations that each push a condition both ways are left to the searc
 average is divided by another, and so are those of a minimum that's a divisor. In a wide outage, that
 can take from 20 seconds to over a minute. Each search that runs out adds about a tenth of a second,
 or over a second with filtered averages of fractions, and an aggregate inside another multiplies the
-work by the number of neighbors. Either can add up to a minute or more, and nothing is printed until
-the run is done.
+work by the number of neighbors. Either can add up to a minute or more. A run has no time limit, and
+nothing is printed until it's done.
 
 A plain filtered trigger on those 2,000 stations, with a radius of 1 km, takes under a second if each
 has 60 neighbors with up to 40 docks, and from half a second to 4 seconds with 250 neighbors of up to
