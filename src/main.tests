@@ -1,6 +1,7 @@
 // These tests run the real main on a simulated machine.
 import random
 import server/scenarios { CommandResult, run_command, start_command, write_file }
+import ./draw
 import ./model
 
 const example_stations: [u8] = embed "../examples/stations.csv"
@@ -126,7 +127,7 @@ const bad_triggers: List<Text> = [
 // Puts a bad entry somewhere after the first `start`, and returns the file and that entry's line.
 fn with_mistake(edit rng: random.Rng, entries: [Text], start: Size, bad: Str) -> (Text, Int) {
   at = start + rng.below(entries.size - start + 1)
-  ending = model.pick(edit rng, ["\n", "\r\n", "\n\n"])
+  ending = draw.pick(edit rng, ["\n", "\r\n", "\n\n"])
   before = entries[..at].map(entry => entry + ending).join("")
   after = entries[at..].map(entry => entry + ending).join("")
   (before + bad + ending + after, before.count("\n") + 1)
@@ -135,16 +136,16 @@ fn with_mistake(edit rng: random.Rng, entries: [Text], start: Size, bad: Str) ->
 test "a mistake anywhere in either file is reported with its line, and no results" (seed: u64)
     with scenarios {
   var rng = random.new(seed)
-  city = model.random_city(edit rng)
+  city = draw.random_city(edit rng)
   rows = model.city_file(city).lines().map(row => "{row}")
   triggers = List.filled_by(4, index => {
-    condition = model.random_question(edit rng, city.size, 1).source(:where_needed)
+    condition = draw.random_question(edit rng, city.size, 1).source(:where_needed)
     "trigger t{index} at every station  # a \"comment\n  when {condition}"
   })
 
-  (damaged_rows, row_line) = with_mistake(edit rng, rows, 2, model.pick(edit rng, bad_rows))
+  (damaged_rows, row_line) = with_mistake(edit rng, rows, 2, draw.pick(edit rng, bad_rows))
   (damaged_triggers, trigger_line) =
-    with_mistake(edit rng, triggers, 1, model.pick(edit rng, bad_triggers))
+    with_mistake(edit rng, triggers, 1, draw.pick(edit rng, bad_triggers))
   with_example(() => {
     write_file("stations", rows.join("\n"))
     expect run_triggers(triggers.join("\n")).stdout.lines().size == 4 * city.size
@@ -174,20 +175,20 @@ const line_ends: List<Text> = [
 test "results and mistakes are the same however a trigger file's lines end" (seed: u64)
     with scenarios {
   var rng = random.new(seed)
-  city = model.random_city(edit rng)
+  city = draw.random_city(edit rng)
   var lines = List<Text>()
   for index in 0..3 {
-    condition = model.random_question(edit rng, city.size, 1).source(:where_needed)
+    condition = draw.random_question(edit rng, city.size, 1).source(:where_needed)
     lines.push("trigger t{index} at every station when")
     lines.extend(condition.words().map(word => "{word}"))
   }
 
   if rng.below(2) == 0 {
-    lines.insert(rng.below(lines.size), model.pick(edit rng, bad_triggers))
+    lines.insert(rng.below(lines.size), draw.pick(edit rng, bad_triggers))
   }
 
-  commented = lines.map(line => line + model.pick(edit rng, [" ", " # a comment"]))
-  mixed = commented.map(line => line + model.pick(edit rng, line_ends)).join("")
+  commented = lines.map(line => line + draw.pick(edit rng, [" ", " # a comment"]))
+  mixed = commented.map(line => line + draw.pick(edit rng, line_ends)).join("")
   with_example(() => {
     write_file("stations", model.city_file(city))
     expect run_triggers(mixed) == run_triggers(commented.join("\n"))

@@ -1,5 +1,4 @@
 // A slow, plain model of the language, which tries every count. It shares no code with the program.
-import random { Rng }
 
 // A location is in thousandths of a degree, which are 111 m from north to south.
 pub data Dock { north: Int, east: Int, capacity: Int, bikes: Int? }
@@ -17,159 +16,6 @@ pub type Question =
   | comparing(Amount, Text, Amount)
   | denying(Question)
   | joining(Question, Text, Question)
-
-pub const aggregates: List<Text> = ["sum", "min", "max", "avg"]
-pub const comparisons: List<Text> = ["<", "<=", "==", "!=", ">=", ">"]
-
-pub fn pick(edit rng: Rng, words: [Text]) -> Text { words[rng.below(words.size)] }
-
-// Whether to bracket every binary operator, or only where README.md's order of binding needs it.
-pub type Brackets = everywhere | where_needed
-
-// Stations on a grid of 4 by 4, which may cross the equator or the date line, or be near a pole.
-pub fn random_places(edit rng: Rng, count: Size) -> List<Dock> {
-  south_edge = [-2, 37_790, 60_000, -75_000, 89_900][rng.below(5)]
-  west_edge = [-2, -122_400, 179_998][rng.below(3)]
-  List.filled_by(count, _ => {
-    east = west_edge + rng.below(4)
-    Dock {
-      north: south_edge + rng.below(4),
-      east: if east > 180_000 { east - 360_000 } else { east },
-      capacity: rng.below(if rng.below(3) == 0 { 31 } else { 5 }),
-      bikes: none,
-    }
-  })
-}
-
-// Up to seven stations, with few enough ways to fill the offline ones that all can be tried.
-pub fn random_city(edit rng: Rng) -> List<Dock> {
-  var city = random_places(edit rng, 1 + rng.below(7)), ways = 1
-  for edit dock in city {
-    if rng.below(2) == 0 and ways * (dock.capacity + 1) <= 625 {
-      ways *= dock.capacity + 1
-    } else {
-      dock.bikes = rng.below(dock.capacity + 1)
-    }
-  }
-
-  city
-}
-
-pub fn random_radius(edit rng: Rng) -> Int { max(rng.below(550) - 50, 0) }
-
-pub fn random_amount(edit rng: Rng, stations: Size, depth: Int) -> Amount {
-  match rng.below(if depth == 0 { 3 } else { 11 }) {
-    0 => :halves(rng.below(9))
-    1 => :field(pick(edit rng, ["bikes", "docks", "capacity"]), none)
-    2 => :field(pick(edit rng, ["bikes", "docks", "capacity"]), rng.below(stations))
-    3 => :opposite(random_amount(edit rng, stations, depth - 1))
-    4 | 5 => :around(
-      pick(edit rng, aggregates),
-      random_amount(edit rng, stations, depth - 1),
-      random_radius(edit rng),
-    )
-    6 | 7 => random_filtered(
-      edit rng,
-      random_amount(edit rng, stations, depth - 1),
-      random_filter(edit rng, stations, depth - 1),
-    )
-    else => :arithmetic(
-      random_amount(edit rng, stations, depth - 1),
-      pick(edit rng, ["+", "-", "*", "/"]),
-      random_amount(edit rng, stations, depth - 1),
-    )
-  }
-}
-
-// A filtered sum, minimum, maximum or average of the amount, or else a count.
-pub fn random_filtered(edit rng: Rng, amount: Amount, filter: Question) -> Amount {
-  meters = random_radius(edit rng)
-  match rng.below(9) {
-    0 => :counting(meters, none)
-    1 | 2 => :counting(meters, filter)
-    else => :among(pick(edit rng, aggregates), amount, meters, filter)
-  }
-}
-
-fn random_filter(edit rng: Rng, stations: Size, depth: Int) -> Question {
-  first = Question.comparing(
-    random_amount(edit rng, stations, depth),
-    pick(edit rng, comparisons),
-    random_amount(edit rng, stations, 0),
-  )
-  match rng.below(5) {
-    0 => :denying(first)
-    1 => :joining(first, pick(edit rng, ["and", "or"]), random_filter(edit rng, stations, 0))
-    else => first
-  }
-}
-
-// An amount that reads no station but the one that's being looked at.
-pub fn random_local_amount(edit rng: Rng, depth: Int) -> Amount {
-  match rng.below(if depth == 0 { 3 } else { 6 }) {
-    0 => :halves(rng.below(9))
-    1 | 2 => :field(pick(edit rng, ["bikes", "bikes", "docks", "capacity"]), none)
-    else => :arithmetic(
-      random_local_amount(edit rng, depth - 1),
-      pick(edit rng, ["+", "-", "*", "/"]),
-      random_local_amount(edit rng, depth - 1),
-    )
-  }
-}
-
-fn random_local_question(edit rng: Rng, depth: Int) -> Question {
-  match rng.below(if depth == 0 { 1 } else { 5 }) {
-    0 | 1 => :comparing(
-      random_local_amount(edit rng, 1),
-      pick(edit rng, comparisons),
-      random_local_amount(edit rng, 1),
-    )
-    2 => :denying(random_local_question(edit rng, depth - 1))
-    else => :joining(
-      random_local_question(edit rng, depth - 1),
-      pick(edit rng, ["and", "or"]),
-      random_local_question(edit rng, depth - 1),
-    )
-  }
-}
-
-pub fn random_plain_amount(edit rng: Rng) -> Amount {
-  random_filtered(edit rng, random_local_amount(edit rng, 2), random_local_question(edit rng, 2))
-}
-
-// An amount that's built from just these fields and operators, with no negative number in it.
-pub fn random_amount_of(edit rng: Rng, fields: [Text], operators: [Text], depth: Int) -> Amount {
-  match rng.below(if depth == 0 { 3 } else { 9 }) {
-    0 => :halves(rng.below(9))
-    1 | 2 => :field(pick(edit rng, fields), none)
-    3 | 4 | 5 => :around(
-      pick(edit rng, aggregates),
-      random_amount_of(edit rng, fields, operators, depth - 1),
-      random_radius(edit rng),
-    )
-    else => :arithmetic(
-      random_amount_of(edit rng, fields, operators, depth - 1),
-      pick(edit rng, operators),
-      random_amount_of(edit rng, fields, operators, depth - 1),
-    )
-  }
-}
-
-pub fn random_question(edit rng: Rng, stations: Size, depth: Int) -> Question {
-  match rng.below(if depth == 0 { 1 } else { 5 }) {
-    0 | 1 => :comparing(
-      random_amount(edit rng, stations, 3),
-      pick(edit rng, comparisons),
-      random_amount(edit rng, stations, 1),
-    )
-    2 => :denying(random_question(edit rng, stations, depth - 1))
-    else => :joining(
-      random_question(edit rng, stations, depth - 1),
-      pick(edit rng, ["and", "or"]),
-      random_question(edit rng, stations, depth - 1),
-    )
-  }
-}
 
 fn degrees(thousandths: Int) -> F64 { F64(thousandths) / 1000.0 }
 
@@ -197,6 +43,9 @@ pub fn city_file(city: [Dock]) -> Text {
 
   text
 }
+
+// Whether to bracket every binary operator, or only where README.md's order of binding needs it.
+pub type Brackets = everywhere | where_needed
 
 table tightness(operator: Str) -> Int {
   "or"       => 1

@@ -1,5 +1,5 @@
 import random
-import ./model
+import ./draw
 
 const stations = "name,latitude,longitude,capacity,bikes\nA,0,0,9,1\n\"The \"\"B\"\" #2\",0,0,9,1\n"
 
@@ -131,16 +131,16 @@ const endings: List<Text> = [
 ]
 
 fn random_ending(edit rng: random.Rng) -> Text {
-  List.filled_by(rng.below(4), _ => model.pick(edit rng, endings)).join("")
+  List.filled_by(rng.below(4), _ => draw.pick(edit rng, endings)).join("")
 }
 
 test "a file that ends early is reported after its last word, whatever follows" (seed: u64) {
   var rng = random.new(seed)
-  question = model.random_question(edit rng, 1, 1).source(:where_needed)
+  question = draw.random_question(edit rng, 1, 1).source(:where_needed)
   whole = "trigger t at \"s0\" when {question}".replace("(", "( ").replace(")", " )")
   var text = ""
   for word in whole.words() {
-    text.add("{random_ending(edit rng)}{model.pick(edit rng, ["\n", "\n  "])}")
+    text.add("{random_ending(edit rng)}{draw.pick(edit rng, ["\n", "\n  "])}")
     text.add(word.replace("s0", `The ""B"" #2`))
     found = problem(text + random_ending(edit rng))
     expect found == problem(text)

@@ -1,5 +1,6 @@
 // Compares the whole path from the two files to the verdicts with the plain model.
 import random
+import ./draw
 import ./model { Amount, Brackets, Dock, Question }
 import ./parser
 import ./verdict { Doubt }
@@ -24,8 +25,8 @@ fn named(verdict: Verdict) -> List<Int> {
 test "any condition gets the verdict that trying every count gives" (seed: u64) {
   var rng = random.new(seed)
   for _ in 0..5 {
-    city = model.random_city(edit rng)
-    question = model.random_question(edit rng, city.size, 2)
+    city = draw.random_city(edit rng)
+    question = draw.random_question(edit rng, city.size, 2)
     found = verdicts(question, city)
     expect verdicts(question, city, :everywhere) == found
     expect found.size == city.size
@@ -43,15 +44,15 @@ test "any condition gets the verdict that trying every count gives" (seed: u64) 
 test "a search that runs out claims nothing, and still names every station that matters" {
   var rng = random.new(1), searches_cut_short = 0
   for _ in 0..200 {
-    city = model.random_city(edit rng)
+    city = draw.random_city(edit rng)
     stations = snapshot.read(model.city_file(city))
-    part = model.random_question(edit rng, city.size, 0)
+    part = draw.random_question(edit rng, city.size, 0)
 
     // A part and its opposite take a search to settle. One more part may spoil that.
     question = Question.joining(
-      :joining(part, model.pick(edit rng, ["and", "or"]), :denying(part)),
-      model.pick(edit rng, ["and", "or"]),
-      model.random_question(edit rng, city.size, 0),
+      :joining(part, draw.pick(edit rng, ["and", "or"]), :denying(part)),
+      draw.pick(edit rng, ["and", "or"]),
+      draw.random_question(edit rng, city.size, 0),
     )
     source = question.source(:where_needed)
     effort = rng.below(6)
@@ -76,9 +77,9 @@ test "a search that runs out claims nothing, and still names every station that 
 
 test "each printed line has its outcome's word and stations" (seed: u64) {
   var rng = random.new(seed)
-  city = model.random_city(edit rng)
+  city = draw.random_city(edit rng)
   stations = snapshot.read(model.city_file(city))
-  source = model.random_question(edit rng, city.size, 2).source(:where_needed)
+  source = draw.random_question(edit rng, city.size, 2).source(:where_needed)
   outcomes = outcomes_of(source, stations, effort: each(0, 1000))
   lines = table(outcomes, stations).lines().map(line => line.words().list().join(" "))
   expect lines.size == city.size
@@ -101,11 +102,10 @@ test "each printed line has its outcome's word and stations" (seed: u64) {
 
 test "an aggregate against a limit names just the stations that can change the answer" (seed: u64) {
   var rng = random.new(seed)
-  city = model.random_city(edit rng)
-  field = Amount.field(model.pick(edit rng, ["bikes", "docks"]), none)
-  amount =
-    Amount.around(model.pick(edit rng, model.aggregates), field, model.random_radius(edit rng))
-  for sign in ["<", "<=", ">=", ">"] {
+  city = draw.random_city(edit rng)
+  field = Amount.field(draw.pick(edit rng, ["bikes", "docks"]), none)
+  amount = Amount.around(draw.pick(edit rng, draw.aggregates), field, draw.random_radius(edit rng))
+  for sign in draw.inequalities {
     question = Question.comparing(amount, sign, :halves(rng.below(12)))
     for here, verdict in verdicts(question, city) {
       expect named(verdict) == question.deciders(city, here)
@@ -130,17 +130,16 @@ fn filling_up(city: [Dock]) -> List<List<Int>> {
 
 test "arithmetic on an aggregate of many offline stations is settled with no search" (seed: u64) {
   var rng = random.new(seed)
-  var city = model.random_places(edit rng, 40)
+  var city = draw.random_places(edit rng, 40)
   for edit dock in city {
     if rng.below(10) == 0 { dock.bikes = rng.below(dock.capacity + 1) }
   }
 
-  field = Amount.field(model.pick(edit rng, ["bikes", "docks"]), none)
-  total =
-    Amount.around(model.pick(edit rng, model.aggregates), field, model.random_radius(edit rng))
-  shifted = Amount.arithmetic(total, model.pick(edit rng, ["+", "-"]), :halves(2 * rng.below(3)))
+  field = Amount.field(draw.pick(edit rng, ["bikes", "docks"]), none)
+  total = Amount.around(draw.pick(edit rng, draw.aggregates), field, draw.random_radius(edit rng))
+  shifted = Amount.arithmetic(total, draw.pick(edit rng, ["+", "-"]), :halves(2 * rng.below(3)))
   factor = Amount.arithmetic(:halves(rng.below(9)), "-", :halves(4))
-  operator = model.pick(edit rng, ["*", "/"])
+  operator = draw.pick(edit rng, ["*", "/"])
   amount: Amount = if rng.below(3) == 0 {
     :arithmetic(shifted, operator, factor)
   } else {
@@ -148,7 +147,7 @@ test "arithmetic on an aggregate of many offline stations is settled with no sea
   }
 
   limit = Amount.arithmetic(:halves(rng.below(9)), "-", :halves(4))
-  question = Question.comparing(amount, model.pick(edit rng, ["<", "<=", ">=", ">"]), limit)
+  question = Question.comparing(amount, draw.pick(edit rng, draw.inequalities), limit)
   stations = snapshot.read(model.city_file(city))
   verdict = outcomes_of(question.source(:where_needed), stations, effort: 0)[0].verdict
   answers = filling_up(city).map(world => question.holds(city, world, 0))
@@ -182,10 +181,10 @@ test "known counts settle a comparison beside any number of offline stations" {
 
 test "neighbors are found in every direction, anywhere on Earth" (seed: u64) {
   var rng = random.new(seed)
-  city = model.random_places(edit rng, 16)
+  city = draw.random_places(edit rng, 16)
   stations = snapshot.read(model.city_file(city))
   for here, center in city {
-    meters = F64(model.random_radius(edit rng))
+    meters = F64(draw.random_radius(edit rng))
     found = stations.neighbors(here, meters)
     for other, dock in city {
       expect found.has(other) == (other != here and dock.meters_to(center) <= meters)
@@ -233,13 +232,13 @@ test "a divisor that itself divides by an unknown count doesn't block a settled 
 test "a zero or a sign settles a comparison with no search, whatever the unknown part" (seed: u64) {
   var rng = random.new(seed)
   for _ in 0..5 {
-    var city = model.random_places(edit rng, 8)
+    var city = draw.random_places(edit rng, 8)
     city[0].bikes = 0
     stations = snapshot.read(model.city_file(city))
-    any_amount = model.random_amount(edit rng, city.size, 3)
+    any_amount = draw.random_amount(edit rng, city.size, 3)
     nonnegative =
-      model.random_amount_of(edit rng, ["bikes", "docks", "capacity"], ["+", "*", "/"], 3)
-    operator = model.pick(edit rng, ["*", "/"])
+      draw.random_amount_of(edit rng, ["bikes", "docks", "capacity"], ["+", "*", "/"], 3)
+    operator = draw.pick(edit rng, ["*", "/"])
     never_true: List<Question> = [
       :comparing(:arithmetic(:field("bikes", 0), operator, any_amount), "!=", :halves(0)),
       :comparing(:arithmetic(:halves(2), operator, nonnegative), "<", :halves(0)),
@@ -256,13 +255,13 @@ test "a zero or a sign settles a comparison with no search, whatever the unknown
 test "a quotient gets a remark just when it's certain to have no value" (seed: u64) {
   var rng = random.new(seed)
   for _ in 0..5 {
-    var city = model.random_city(edit rng)
+    var city = draw.random_city(edit rng)
     for edit dock in city {
       if dock.bikes is not none and rng.below(2) == 0 { dock.bikes = rng.below(2) * dock.capacity }
     }
 
-    fields: List<Text> = [model.pick(edit rng, ["bikes", "docks"]), "capacity"]
-    divisor = model.random_amount_of(edit rng, fields, ["+", "*"], 2)
+    fields: List<Text> = [draw.pick(edit rng, ["bikes", "docks"]), "capacity"]
+    divisor = draw.random_amount_of(edit rng, fields, ["+", "*"], 2)
     has_value = Question.comparing(:arithmetic(:halves(2), "/", divisor), ">", :halves(0))
     stations = snapshot.read(model.city_file(city))
     for here, outcome in outcomes_of(has_value.source(:where_needed), stations) {
@@ -272,24 +271,11 @@ test "a quotient gets a remark just when it's certain to have no value" (seed: u
   }
 }
 
-// Compares a plain number, on either side, with a known one that may have no value.
-fn plain_question(edit rng: random.Rng) -> Question {
-  plain = model.random_plain_amount(edit rng)
-  known = if rng.below(2) == 0 {
-    Amount.arithmetic(:halves(rng.below(24)), "-", :halves(4))
-  } else {
-    model.random_amount_of(edit rng, ["capacity"], ["+", "-", "*", "/"], 1)
-  }
-
-  sign = model.pick(edit rng, ["<", "<=", ">=", ">"])
-  if rng.below(2) == 0 { :comparing(plain, sign, known) } else { :comparing(known, sign, plain) }
-}
-
 test "a plain comparison is decided with no search" (seed: u64) {
   var rng = random.new(seed)
   for _ in 0..10 {
-    city = model.random_city(edit rng)
-    question = plain_question(edit rng)
+    city = draw.random_city(edit rng)
+    question = draw.random_plain_question(edit rng)
     stations = snapshot.read(model.city_file(city))
     for here, outcome in outcomes_of(question.source(:where_needed), stations, effort: 0) {
       answers = model.worlds(city).map(world => question.holds(city, world, here))
@@ -324,13 +310,13 @@ test "a plain average is settled right up to its least and its greatest" {
 test "a plain average is decided with no search against its least and its greatest" (seed: u64) {
   var rng = random.new(seed)
   for _ in 0..5 {
-    city = model.random_city(edit rng)
-    :among(_, amount, _, filter) = model.random_plain_amount(edit rng) else continue
+    city = draw.random_city(edit rng)
+    :among(_, amount, _, filter) = draw.random_plain_amount(edit rng) else continue
     average = Amount.among("avg", amount, 1000, filter)
     stations = snapshot.read(model.city_file(city))
     worlds = model.worlds(city)
     for limit in average.extremes(city, 0) {
-      for sign in ["<", "<=", ">=", ">"] {
+      for sign in draw.inequalities {
         question = Question.comparing(average, sign, limit)
         verdict = outcomes_of(question.source(:where_needed), stations, effort: 0)[0].verdict
         answers = worlds.map(world => question.holds(city, world, 0))
@@ -345,10 +331,10 @@ test "a plain average is decided with no search against its least and its greate
 test "a plain number doesn't name a neighbor that's always left out or counted" (seed: u64) {
   var rng = random.new(seed)
   for _ in 0..10 {
-    city = model.random_city(edit rng)
-    amount = model.random_plain_amount(edit rng)
+    city = draw.random_city(edit rng)
+    amount = draw.random_plain_amount(edit rng)
     :among(_, _, _, filter) | :counting(_, some(filter)) = amount else continue
-    question = Question.comparing(amount, model.pick(edit rng, model.comparisons), :halves(2))
+    question = Question.comparing(amount, draw.pick(edit rng, draw.comparisons), :halves(2))
     for verdict in verdicts(question, city) {
       for station in named(verdict) {
         passes = model.worlds(city).map(world => filter.holds(city, world, station))
@@ -361,8 +347,8 @@ test "a plain number doesn't name a neighbor that's always left out or counted" 
 test "a plain minimum, maximum or average says just when no neighbor can pass" (seed: u64) {
   var rng = random.new(seed)
   for _ in 0..10 {
-    city = model.random_city(edit rng)
-    :among(name, amount, meters, filter) = model.random_plain_amount(edit rng) else continue
+    city = draw.random_city(edit rng)
+    :among(name, amount, meters, filter) = draw.random_plain_amount(edit rng) else continue
     number = Amount.among(name, amount, meters, filter)
     source = Question.comparing(number, "<", :halves(2)).source(:where_needed)
     any_in_reach = Question.comparing(:counting(meters, none), ">", :halves(0))
@@ -387,13 +373,13 @@ test "all that's promised of a plain number holds beside a depot of up to 1,000 
   ]
 
   (stations, worlds) = (snapshot.read(model.city_file(city)), model.worlds(city))
-  amount = model.random_plain_amount(edit rng)
+  amount = draw.random_plain_amount(edit rng)
   :among(_, _, meters, filter) | :counting(meters, some(filter)) = amount else return
   can_pass = Question.comparing(:counting(meters, filter), ">", :halves(0))
   is_empty = not worlds.any(world => can_pass.holds(city, world, 0))
   depot_passes = worlds.map(world => filter.holds(city, world, 1))
   for limit in amount.extremes(city, 0) + [:halves(2)] {
-    question = Question.comparing(amount, model.pick(edit rng, ["<", "<=", ">=", ">"]), limit)
+    question = Question.comparing(amount, draw.pick(edit rng, draw.inequalities), limit)
     outcome = outcomes_of(question.source(:where_needed), stations, effort: 0)[0]
     answers = worlds.map(world => question.holds(city, world, 0))
     expect (outcome.verdict is :fired) == not answers.has(false)
@@ -447,52 +433,11 @@ test "a filtered condition that's open beside many offline stations doesn't run 
   expect run(triggers, stations)[0].verdict is :uncertain(Doubt { gave_up: false, .. })
 }
 
-fn random_field(edit rng: random.Rng) -> Amount {
-  :field(model.pick(edit rng, ["bikes", "docks"]), none)
-}
-
-fn random_aggregate(edit rng: random.Rng, names: [Text]) -> Amount {
-  divisor = Amount.arithmetic(:field("capacity", none), "+", :halves(2))
-  field = random_field(edit rng)
-  inner: Amount = if rng.below(2) == 0 { field } else { :arithmetic(field, "/", divisor) }
-  :around(model.pick(edit rng, names), inner, model.random_radius(edit rng))
-}
-
-fn random_inequality(edit rng: random.Rng, amount: Amount) -> Question {
-  limit = Amount.arithmetic(:halves(rng.below(9)), "-", :halves(2))
-  question = Question.comparing(amount, model.pick(edit rng, ["<", "<=", ">=", ">"]), limit)
-  if rng.below(4) == 0 { :denying(question) } else { question }
-}
-
-// Once like terms are collected, each count appears once. It may push either way.
-fn one_way_question(edit rng: random.Rng) -> Question {
-  own = random_field(edit rng)
-  nearby: Amount = if rng.below(2) == 0 {
-    random_aggregate(edit rng, model.aggregates)
-  } else {
-    inner = random_aggregate(edit rng, ["sum", "avg"])
-    :arithmetic(inner, "-", random_aggregate(edit rng, ["sum", "avg"]))
-  }
-
-  if rng.below(2) == 0 {
-    left = random_inequality(edit rng, own)
-    return :joining(left, model.pick(edit rng, ["and", "or"]), random_inequality(edit rng, nearby))
-  }
-
-  total = random_aggregate(edit rng, model.aggregates)
-  positive = Amount.arithmetic(own, "+", :halves(2))
-  factor: Amount = if rng.below(2) == 0 { positive } else { :opposite(positive) }
-  random_inequality(edit rng, match rng.below(2) {
-    0 => :arithmetic(nearby, model.pick(edit rng, ["+", "-"]), own)
-    else => :arithmetic(total, model.pick(edit rng, ["*", "/"]), factor)
-  })
-}
-
 test "a condition that each count pushes one way is decided with no search" (seed: u64) {
   var rng = random.new(seed)
   for _ in 0..5 {
-    city = model.random_city(edit rng)
-    question = one_way_question(edit rng)
+    city = draw.random_city(edit rng)
+    question = draw.random_one_way_question(edit rng)
     stations = snapshot.read(model.city_file(city))
     for here, outcome in outcomes_of(question.source(:where_needed), stations, effort: 0) {
       answers = model.worlds(city).map(world => question.holds(city, world, here))

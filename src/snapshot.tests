@@ -1,4 +1,5 @@
 import random
+import ./draw
 import ./model
 
 const header = "name,latitude,longitude,capacity,bikes\n"
@@ -30,12 +31,12 @@ test "two ignored columns may share a name" {
 
 test "other columns change nothing, whatever they're called and wherever they are" (seed: u64) {
   var rng = random.new(seed)
-  plain = model.city_file(model.random_city(edit rng))
+  plain = model.city_file(draw.random_city(edit rng))
   var rows = plain.lines().map(line => line.split(',').map(cell => "{cell}"))
   for _ in 0..rng.below(6) {
     at = rng.below(rows[0].size + 1)
     for edit row in rows {
-      row.insert(at, model.pick(edit rng, ["", "id", " ID", "bikes_1", "7", "\"name,bikes\""]))
+      row.insert(at, draw.pick(edit rng, ["", "id", " ID", "bikes_1", "7", "\"name,bikes\""]))
     }
   }
 
@@ -82,12 +83,12 @@ const stray_cells: List<Text> = ["\"", "_\"", "\"_", "\"_\""]
 
 test "every row becomes a station, or the first line with an open quote is refused" (seed: u64) {
   var rng = random.new(seed)
-  var rows = model.city_file(model.random_city(edit rng))
+  var rows = model.city_file(draw.random_city(edit rng))
     .lines()
     .map(line => line.split(',').map(cell => "{cell}"))
   note_column = rng.below(6)
   for edit row in rows {
-    row.insert(note_column, model.pick(edit rng, whole_cells).replace("_", "note"))
+    row.insert(note_column, draw.pick(edit rng, whole_cells).replace("_", "note"))
   }
 
   // The header or a row may open a quote in any column, and the lines below may seem to close it.
@@ -96,12 +97,12 @@ test "every row becomes a station, or the first line with an open quote is refus
     column = if rng.below(2) == 0 { note_column } else { rng.below(6) }
     if at < wrong { continue }
     if at == wrong and column < note_column { row[note_column] = "note" }
-    form = model.pick(edit rng, if at == wrong { open_cells } else { stray_cells })
+    form = draw.pick(edit rng, if at == wrong { open_cells } else { stray_cells })
     row[column] = form.replace("_", row[column].replace("\"", ""))
   }
 
-  ending = model.pick(edit rng, ["\n", "\r\n", "\n\n"])
-  text = rows.map(row => row.join(",")).join(ending) + model.pick(edit rng, ["", ending])
+  ending = draw.pick(edit rng, ["\n", "\r\n", "\n\n"])
+  text = rows.map(row => row.join(",")).join(ending) + draw.pick(edit rng, ["", ending])
   if wrong == rows.size {
     expect read(text).stations.size == rows.size - 1
   } else {
