@@ -117,6 +117,21 @@ pub fn worlds(city: [Dock]) -> List<List<Int>> {
   all
 }
 
+// The worlds in which the offline stations fill up one bike at a time. On the way, an aggregate of
+// their bikes or docks takes every value that it can.
+pub fn filling_up(city: [Dock]) -> List<List<Int>> {
+  var world = city.map(dock => dock.bikes else 0)
+  var worlds: List<List<Int>> = [world]
+  for index, dock in city {
+    while dock.bikes is none and world[index] < dock.capacity {
+      world[index] += 1
+      worlds.push(world)
+    }
+  }
+
+  worlds
+}
+
 // A numerator and a positive denominator.
 type Value = (i128, i128)
 
@@ -210,6 +225,11 @@ pub fn Question.holds(self, city: [Dock], world: [Int], here: Int) -> Bool {
       if a * d < c * b { sign is "<" | "<=" | "!=" } else { sign is ">" | ">=" | "!=" }
     }
   }
+}
+
+// The answer in each of the worlds.
+pub fn Question.answers(self, city: [Dock], here: Int) -> List<Bool> {
+  worlds(city).map(world => @holds(city, world, here))
 }
 
 // The stations whose count, changed alone, can change the answer.

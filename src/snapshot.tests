@@ -56,6 +56,19 @@ test "neighbors are the other stations in reach" {
   expect snapshot.neighbors(3, 223.0) == [0, 1]
 }
 
+test "neighbors are found in every direction, anywhere on Earth" (seed: u64) {
+  var rng = random.new(seed)
+  city = draw.random_places(edit rng, 16)
+  stations = read(model.city_file(city))
+  for here, center in city {
+    meters = F64(draw.random_radius(edit rng))
+    found = stations.neighbors(here, meters)
+    for other, dock in city {
+      expect found.has(other) == (other != here and dock.meters_to(center) <= meters)
+    }
+  }
+}
+
 test "each mistake is reported with its line" {
   expect problem(each("", "latitude,longitude,capacity,bikes\n"))
     == "1: the header has no `name` column. It needs name, latitude, longitude, capacity, bikes"
