@@ -1,28 +1,75 @@
 // These tests run the real main on a simulated machine.
 import random
-import server/scenarios { CommandResult, run_command, start_command, write_file }
+import server/scenarios { CommandResult, run_command, start_command }
 import ./draw
 import ./model
+
+// ---- Running the command
+
+fn with_files(stations: [u8], triggers: [u8], scene: fn()) {
+  files = [("stations", stations), ("triggers", triggers)]
+  scenarios.run(main, autostart: false, files: files, scene)
+}
+
+fn rebalance(stations: [u8], triggers: [u8]) -> CommandResult {
+  var result = CommandResult {}
+  with_files(stations, triggers, () => { result = run_command("triggers stations") })
+  result
+}
+
+fn expect_results(stations: [u8], triggers: [u8], stdout: Str) {
+  expect rebalance(stations, triggers) == CommandResult { stdout }
+}
+
+fn expect_mistake(stations: [u8], triggers: [u8], stderr: Str) {
+  expect rebalance(stations, triggers) == CommandResult { exit_code: 1, stderr }
+}
+
+// This checks only how the message begins, such as "triggers:2:".
+fn expect_mistake_at(stations: [u8], triggers: [u8], place: Str) {
+  result = rebalance(stations, triggers)
+  expect result.exit_code == 1 and result.stdout == ""
+  expect result.stderr.starts_with(place)
+}
+
+// What's printed for a condition at "Market St", in the example's snapshot.
+fn at_market(condition: Str) -> Text {
+  rebalance(example_stations, "trigger t at \"Market St\" when {condition}").stdout
+}
+
+// ---- Files that several subjects use
 
 const example_stations: [u8] = embed "../examples/stations.csv"
 const example_triggers: [u8] = embed "../examples/triggers.txt"
 
-fn with_example(scene: fn()) {
-  scenarios.run(main, autostart: false, () => {
-    write_file("stations", example_stations)
-    write_file("triggers", example_triggers)
-    scene()
-  })
+// "North", "South" and "Closed" are within 250 m of "Hub". "East" and "Mill" are within 300 m, and
+// "Far" has no neighbors.
+const hub_stations = """
+  name,latitude,longitude,capacity,bikes
+  Hub,37.79,-122.4,20,1
+  North,37.792,-122.4,15,2
+  East,37.79,-122.397,20,0
+  South,37.788,-122.4,30,25
+  Mill,37.79,-122.403,12,offline
+  Closed,37.791,-122.399,0,0
+  Far,37.85,-122.4,10,5
+
+  """
+
+const thin = "trigger thin at every station when sum(bikes within 500m) < 10\n"
+
+// A hub with one neighbor that holds these bikes, and offline ones with these capacities.
+fn beside_offline(known_bikes: Int, capacities: [Int]) -> Text {
+  var stations = "name,latitude,longitude,capacity,bikes\nHub,0,0,20,1\n"
+  stations.add("Known,0.001,0,20,{known_bikes}\n")
+  for at, capacity in capacities {
+    stations.add("N{at + 1},0.002,0.{(at + 1).zero_pad(4)},{capacity},offline\n")
+  }
+
+  stations
 }
 
-fn run_triggers(text: Str) -> CommandResult {
-  write_file("triggers", text)
-  run_command("triggers stations")
-}
-
-fn at_market(condition: Str) -> Text {
-  run_triggers("trigger t at \"Market St\" when {condition}").stdout
-}
+// ---- The command
 
 test "the README's example" with scenarios {
   stdout = """
@@ -35,58 +82,98 @@ test "the README's example" with scenarios {
     fired      clear-docks  Ferry Pier
 
     """
-  with_example(() => {
-    expect run_command("triggers stations") == CommandResult { stdout }
+  expect_results(example_stations, example_triggers, stdout)
+}
+
+test "the other exit codes" with scenarios {
+  with_files(example_stations, example_triggers, () => {
+    expect run_command("--help").stdout.contains("usage")
+    expect run_command("triggers").exit_code == 2
+    expect run_command("x stations")
+      == CommandResult { exit_code: 2, stderr: "rebalance: \"x\": no such file or folder\n" }
+    process = start_command("triggers stations")
+    process.close_output()
+    expect process.wait_for_exit(1m) == 141
   })
 }
 
-test "an offline neighbor only matters when the known counts leave it open" with scenarios {
-  doubt = "uncertain  t  Market St  depends on offline \"Old Mill\"\n"
-  with_example(() => {
-    expect at_market("sum(bikes within 400m) >= 4") == "fired  t  Market St\n"
-    expect at_market("min(bikes within 400m) <= 4") == "fired  t  Market St\n"
-    expect at_market("sum(bikes within 400m) > 16") == "quiet  t  Market St\n"
-    expect at_market("sum(bikes within 400m) >= 16") == doubt
-    expect at_market("not sum(bikes within 400m) >= 16") == doubt
-    expect at_market(`max(bikes of "Aquarium" within 400m) > 10 or sum(docks within 400m) < 12`)
-      == doubt
-    expect at_market("sum(bikes within 5km) < 40")
-      == "uncertain  t  Market St  depends on offline \"Old Mill\", \"Aquarium\"\n"
-  })
+test "a damaged file gets results or a message" (position: u16, new_byte: u8?, in_stations: Bool)
+    with scenarios {
+  var input = if in_stations { copy example_stations } else { copy example_triggers }
+  index = Int(position) % input.size
+  if new_byte is some(byte) { input[index] = byte } else { input.truncate(index) }
+  result = if in_stations {
+    rebalance(input, example_triggers)
+  } else {
+    rebalance(example_stations, input)
+  }
+
+  if input.utf8() is none {
+    expect result.exit_code == 2
+  } else {
+    expect result.exit_code == if result.stderr.is_empty() { 0 } else { 1 }
+  }
+
+  expect result.stdout.is_empty() or result.stderr.is_empty()
 }
 
-test "a number with no value is explained" with scenarios {
-  with_example(() => {
-    expect at_market("max(bikes within 10m) < 3")
-      == "quiet  t  Market St  no neighbors in reach of \"Market St\"\n"
-    expect at_market("not 5 / (bikes - 1) > 1")
-      == "fired  t  Market St  division by zero at \"Market St\"\n"
-  })
+// ---- How the files may be written
+
+test "a quoted cell may hold commas and quotes" with scenarios {
+  stations = """
+    name,latitude,longitude,capacity,bikes,note
+    "Main St, North",0,0,20,1,"new, by the pier"
+    B,0,0,20,2,\"\"\"\"
+    C,0,0,20,18,""
+
+    """
+  stdout = """
+    quiet  thin  Main St, North
+    quiet  thin  B
+    fired  thin  C
+
+    """
+  expect_results(stations.replace("\n", "\r\n"), thin, stdout)
 }
 
-test "a division by zero is explained even beside an offline station" with scenarios {
-  with_example(() => {
-    write_file(
-      "stations",
-      "name,latitude,longitude,capacity,bikes\nA,0,0,9,4\nB,0,0,9,0\nC,0,0,9,offline\nD,1,1,0,offline",
-    )
-    expect run_triggers(`trigger t at "A" when not bikes / min(bikes within 1km) < 2`).stdout
-      == "fired  t  A  division by zero at \"A\"\n"
-    expect run_triggers(`trigger t at "D" when 1 / docks > 0`).stdout
-      == "quiet  t  D  division by zero at \"D\"\n"
-  })
+test "a comment ends at a lone CR" with scenarios {
+  expect at_market("bikes < 2  # nearly empty\r  and docks > 100\r") == "quiet  t  Market St\n"
 }
 
-test "a search that gives up says so" with scenarios {
-  with_example(() => {
-    write_file(
-      "stations",
-      "name,latitude,longitude,capacity,bikes\n\"A \"\"1\"\"\",0,0,900000,offline",
-    )
-    expect run_triggers("trigger t at every station when bikes * docks == docks * bikes").stdout
-      == "uncertain  t  A \"1\"  depends on offline \"A \"\"1\"\"\"; too many combinations to try them all\n"
-  })
+// All that Unicode counts as the end of a line.
+const line_ends: List<Text> = [
+  "\n",
+  "\r\n",
+  "\r",
+  "\u{b}",
+  "\u{c}",
+  "\u{85}",
+  "\u{2028}",
+  "\u{2029}",
+]
+
+test "results and mistakes are the same however a trigger file's lines end" (seed: u64)
+    with scenarios {
+  var rng = random.new(seed)
+  city = draw.random_city(edit rng)
+  var lines = List<Text>()
+  for index in 0..3 {
+    condition = draw.random_question(edit rng, city.size, 1).source(:where_needed)
+    lines.push("trigger t{index} at every station when")
+    lines.extend(condition.words().map(word => "{word}"))
+  }
+
+  if rng.below(2) == 0 {
+    lines.insert(rng.below(lines.size), draw.pick(edit rng, bad_triggers))
+  }
+
+  commented = lines.map(line => line + draw.pick(edit rng, [" ", " # a comment"]))
+  mixed = commented.map(line => line + draw.pick(edit rng, line_ends)).join("")
+  stations = model.city_file(city)
+  expect rebalance(stations, mixed) == rebalance(stations, commented.join("\n"))
 }
+
+// ---- Mistakes
 
 test "a mistake in a trigger is pointed out, and nothing is run" with scenarios {
   stderr = """
@@ -95,17 +182,69 @@ test "a mistake in a trigger is pointed out, and nothing is run" with scenarios 
                                        ^
 
     """
-  with_example(() => {
-    good = "\u{feff}trigger ok at every station when 1 < 2\r\n"
-    expect run_triggers(good + "\ttrigger é at \"Aquarium\" when 20 = docks\r\n")
-      == CommandResult { exit_code: 1, stderr }
-  })
+  good = "\u{feff}trigger ok at every station when 1 < 2\r\n"
+  bad = "\ttrigger é at \"Aquarium\" when 20 = docks\r\n"
+  expect_mistake(example_stations, good + bad, stderr)
 }
 
-test "a comment ends at a lone CR" with scenarios {
-  with_example(() => {
-    expect at_market("bikes < 2  # nearly empty\r  and docks > 100\r") == "quiet  t  Market St\n"
-  })
+test "an unfinished trigger isn't blamed on a comment below it" with scenarios {
+  triggers = """
+    trigger refill at every station
+      when bikes <
+
+    # Off for the winter:
+    # trigger beach at every station when docks < 3
+
+    """
+  stderr = """
+    triggers:2:15: expected a number, `bikes`, `docks`, `capacity`, `sum`, `min`, `max`, `avg`, `count` or `(`, but found the end of the file
+        when bikes <
+                    ^
+
+    """
+  expect_mistake(hub_stations, triggers, stderr)
+}
+
+test "an average of stations, or with no distance, is a mistake" with scenarios {
+  of_stations = """
+    trigger fine at "Hub" when avg(bikes within 300m) > 0
+    trigger bad at "Hub" when avg(stations within 300m) > 0
+    """
+  no_distance = """
+    trigger fine at "Hub" when avg(docks within 1km where capacity > 0) > 0
+
+    trigger bad at "Hub" when avg(bikes) > 0
+    """
+  expect_mistake_at(hub_stations, of_stations, "triggers:2:")
+  expect_mistake_at(hub_stations, no_distance, "triggers:3:")
+}
+
+test "a mistake in the snapshot is reported with its line" with scenarios {
+  stations = "name,latitude,longitude,capacity,bikes\n,0,0,1,1"
+  expect_mistake(stations, example_triggers, "stations:2: the station has no name\n")
+}
+
+test "ditto marks in an ignored column don't swallow a station" with scenarios {
+  stations = """
+    name,latitude,longitude,capacity,bikes,note
+    A,0,0,20,1,new
+    B,0,0,20,2,"
+    C,0,0,20,18,"
+
+    """
+  expect_mistake(stations, thin, "stations:3: a quote isn't closed\n")
+}
+
+test "an open quote is reported on its own line, and not at the next quote" with scenarios {
+  stations = """
+    name,latitude,longitude,capacity,bikes
+    "Main St, North,0,0,20,1
+    B,0,0,20,1
+    C,0,0,20,1
+    "Pier, East",0,0,20,1
+
+    """
+  expect_mistake(stations, thin, "stations:2: a quote isn't closed\n")
 }
 
 const bad_rows: List<Text> = [
@@ -146,106 +285,98 @@ test "a mistake anywhere in either file is reported with its line, and no result
   (damaged_rows, row_line) = with_mistake(edit rng, rows, 2, draw.pick(edit rng, bad_rows))
   (damaged_triggers, trigger_line) =
     with_mistake(edit rng, triggers, 1, draw.pick(edit rng, bad_triggers))
-  with_example(() => {
-    write_file("stations", rows.join("\n"))
-    expect run_triggers(triggers.join("\n")).stdout.lines().size == 4 * city.size
-    expect_mistake(run_triggers(damaged_triggers), "triggers:{trigger_line}:")
-    write_file("stations", damaged_rows)
-    expect_mistake(run_triggers(damaged_triggers), "stations:{row_line}:")
-  })
+  expect rebalance(rows.join("\n"), triggers.join("\n")).stdout.lines().size == 4 * city.size
+  expect_mistake_at(rows.join("\n"), damaged_triggers, "triggers:{trigger_line}:")
+  expect_mistake_at(damaged_rows, damaged_triggers, "stations:{row_line}:")
 }
 
-fn expect_mistake(result: CommandResult, place: Str) {
-  expect result.exit_code == 1 and result.stdout == ""
-  expect result.stderr.starts_with(place)
+// ---- Offline stations
+
+test "an offline neighbor only matters when the known counts leave it open" with scenarios {
+  doubt = "uncertain  t  Market St  depends on offline \"Old Mill\"\n"
+  expect at_market("sum(bikes within 400m) >= 4") == "fired  t  Market St\n"
+  expect at_market("min(bikes within 400m) <= 4") == "fired  t  Market St\n"
+  expect at_market("sum(bikes within 400m) > 16") == "quiet  t  Market St\n"
+  expect at_market("sum(bikes within 400m) >= 16") == doubt
+  expect at_market("not sum(bikes within 400m) >= 16") == doubt
+  expect at_market(`max(bikes of "Aquarium" within 400m) > 10 or sum(docks within 400m) < 12`)
+    == doubt
+  expect at_market("sum(bikes within 5km) < 40")
+    == "uncertain  t  Market St  depends on offline \"Old Mill\", \"Aquarium\"\n"
 }
 
-// All that Unicode counts as the end of a line.
-const line_ends: List<Text> = [
-  "\n",
-  "\r\n",
-  "\r",
-  "\u{b}",
-  "\u{c}",
-  "\u{85}",
-  "\u{2028}",
-  "\u{2029}",
-]
+// ---- Numbers with no value
 
-test "results and mistakes are the same however a trigger file's lines end" (seed: u64)
-    with scenarios {
-  var rng = random.new(seed)
-  city = draw.random_city(edit rng)
-  var lines = List<Text>()
-  for index in 0..3 {
-    condition = draw.random_question(edit rng, city.size, 1).source(:where_needed)
-    lines.push("trigger t{index} at every station when")
-    lines.extend(condition.words().map(word => "{word}"))
-  }
-
-  if rng.below(2) == 0 {
-    lines.insert(rng.below(lines.size), draw.pick(edit rng, bad_triggers))
-  }
-
-  commented = lines.map(line => line + draw.pick(edit rng, [" ", " # a comment"]))
-  mixed = commented.map(line => line + draw.pick(edit rng, line_ends)).join("")
-  with_example(() => {
-    write_file("stations", model.city_file(city))
-    expect run_triggers(mixed) == run_triggers(commented.join("\n"))
-  })
+test "a number with no value is explained" with scenarios {
+  expect at_market("max(bikes within 10m) < 3")
+    == "quiet  t  Market St  no neighbors in reach of \"Market St\"\n"
+  expect at_market("not 5 / (bikes - 1) > 1")
+    == "fired  t  Market St  division by zero at \"Market St\"\n"
 }
 
-test "the other exit codes" with scenarios {
-  with_example(() => {
-    expect run_command("--help").stdout.contains("usage")
-    expect run_command("triggers").exit_code == 2
-    expect run_command("x stations")
-      == CommandResult { exit_code: 2, stderr: "rebalance: \"x\": no such file or folder\n" }
-    process = start_command("triggers stations")
-    process.close_output()
-    expect process.wait_for_exit(1m) == 141
-    write_file("stations", "name,latitude,longitude,capacity,bikes\n,0,0,1,1")
-    expect run_command("triggers stations")
-      == CommandResult { exit_code: 1, stderr: "stations:2: the station has no name\n" }
-  })
+test "a division by zero is explained even beside an offline station" with scenarios {
+  stations = """
+    name,latitude,longitude,capacity,bikes
+    A,0,0,9,4
+    B,0,0,9,0
+    C,0,0,9,offline
+    D,1,1,0,offline
+    """
+  expect_results(
+    stations,
+    `trigger t at "A" when not bikes / min(bikes within 1km) < 2`,
+    "fired  t  A  division by zero at \"A\"\n",
+  )
+  expect_results(
+    stations,
+    `trigger t at "D" when 1 / docks > 0`,
+    "quiet  t  D  division by zero at \"D\"\n",
+  )
 }
 
-test "a damaged file gets results or a message" (position: u16, new_byte: u8?, in_stations: Bool)
-    with scenarios {
-  var input = if in_stations { copy example_stations } else { copy example_triggers }
-  index = Int(position) % input.size
-  if new_byte is some(byte) { input[index] = byte } else { input.truncate(index) }
-  with_example(() => {
-    write_file(if in_stations { "stations" } else { "triggers" }, input)
-    result = run_command("triggers stations")
-    if input.utf8() is none {
-      expect result.exit_code == 2
-    } else {
-      expect result.exit_code == if result.stderr.is_empty() { 0 } else { 1 }
-    }
+test "a filter that no neighbor passes" with scenarios {
+  triggers = """
+    trigger none-pass at "Hub" when max(bikes within 300m where capacity > 50) >= 0
+    trigger negated at "Hub" when not min(bikes within 300m where capacity > 50) >= 0
+    trigger zero at "Hub"
+      when sum(bikes within 300m where capacity > 50)
+        + count(stations within 300m where capacity > 50) == 0
+    trigger alone at "Far" when max(bikes within 300m where capacity > 50) >= 0
+    trigger may-pass at "Hub" when min(bikes within 300m where bikes > 5 and capacity < 20) > 5
+    trigger either-way at "Hub" when min(bikes within 300m where bikes > 5 and capacity < 20) <= 5
+    """
+  stdout = """
+    quiet      none-pass   Hub  no neighbors of "Hub" pass the filter
+    fired      negated     Hub  no neighbors of "Hub" pass the filter
+    fired      zero        Hub
+    quiet      alone       Far  no neighbors in reach of "Far"
+    uncertain  may-pass    Hub  depends on offline "Mill"
+    quiet      either-way  Hub
 
-    expect result.stdout.is_empty() or result.stderr.is_empty()
-  })
+    """
+  expect_results(hub_stations, triggers, stdout)
 }
 
-const hub_stations = """
-  name,latitude,longitude,capacity,bikes
-  Hub,37.79,-122.4,20,1
-  North,37.792,-122.4,15,2
-  East,37.79,-122.397,20,0
-  South,37.788,-122.4,30,25
-  Mill,37.79,-122.403,12,offline
-  Closed,37.791,-122.399,0,0
-  Far,37.85,-122.4,10,5
+test "an average with no value gets the remark that a minimum would" with scenarios {
+  triggers = """
+    trigger alone at "Far" when avg(bikes within 300m) >= 0
+    trigger alone-too at "Far" when avg(bikes within 300m where capacity > 0) >= 0
+    trigger none-pass at "Hub" when avg(bikes within 300m where capacity > 50) == 0
+    trigger negated at "Hub" when not avg(bikes within 300m where capacity > 50) == 0
+    trigger closed at "Hub" when avg(bikes / capacity within 250m) < 1
+    """
+  stdout = """
+    quiet  alone      Far  no neighbors in reach of "Far"
+    quiet  alone-too  Far  no neighbors in reach of "Far"
+    quiet  none-pass  Hub  no neighbors of "Hub" pass the filter
+    fired  negated    Hub  no neighbors of "Hub" pass the filter
+    quiet  closed     Hub  division by zero at "Closed"
 
-  """
-
-fn expect_results(stations: Str, triggers: Str, stdout: Str) {
-  with_example(() => {
-    write_file("stations", stations)
-    expect run_triggers(triggers) == CommandResult { stdout }
-  })
+    """
+  expect_results(hub_stations, triggers, stdout)
 }
+
+// ---- Filters
 
 test "a count of the neighbors that pass a filter" with scenarios {
   triggers = """
@@ -312,29 +443,6 @@ test "an offline neighbor has one count in the filter, the number and the rest" 
   expect_results(hub_stations, triggers, stdout)
 }
 
-test "a filter that no neighbor passes" with scenarios {
-  triggers = """
-    trigger none-pass at "Hub" when max(bikes within 300m where capacity > 50) >= 0
-    trigger negated at "Hub" when not min(bikes within 300m where capacity > 50) >= 0
-    trigger zero at "Hub"
-      when sum(bikes within 300m where capacity > 50)
-        + count(stations within 300m where capacity > 50) == 0
-    trigger alone at "Far" when max(bikes within 300m where capacity > 50) >= 0
-    trigger may-pass at "Hub" when min(bikes within 300m where bikes > 5 and capacity < 20) > 5
-    trigger either-way at "Hub" when min(bikes within 300m where bikes > 5 and capacity < 20) <= 5
-    """
-  stdout = """
-    quiet      none-pass   Hub  no neighbors of "Hub" pass the filter
-    fired      negated     Hub  no neighbors of "Hub" pass the filter
-    fired      zero        Hub
-    quiet      alone       Far  no neighbors in reach of "Far"
-    uncertain  may-pass    Hub  depends on offline "Mill"
-    quiet      either-way  Hub
-
-    """
-  expect_results(hub_stations, triggers, stdout)
-}
-
 test "filters at every station, and one inside another" with scenarios {
   stations = """
     name,latitude,longitude,capacity,bikes
@@ -367,40 +475,7 @@ test "filters at every station, and one inside another" with scenarios {
   expect_results(stations, triggers, stdout)
 }
 
-test "plain numbers are settled beside dozens of offline stations" with scenarios {
-  var stations = """
-    name,latitude,longitude,capacity,bikes
-    Hub,40.7,-74.0,20,1
-    K1,40.7005,-74.0,20,0
-    K2,40.701,-74.0,20,1
-    K3,40.7015,-74.0,20,2
-    K4,40.702,-74.0,20,18
-
-    """
-  for at in 0..40 {
-    (north, west) = (7000 + at % 8 * 2, (3 + at / 8 * 3).zero_pad(4))
-    stations.add("Out {at + 1},40.{north},-74.{west},20,offline\n")
-  }
-
-  triggers = """
-    trigger three-low at "Hub" when bikes <= 2 and count(stations within 1km where bikes <= 2) >= 3
-    trigger spare at "Hub" when sum(bikes - 10 within 1km where bikes > 10) >= 8
-    trigger dregs at "Hub" when sum(bikes within 1km where bikes < 5) > 163
-    trigger best-low at "Hub" when max(bikes within 1km where bikes < 5) < 5
-    trigger worst-high at "Hub" when min(bikes within 1km where docks < 6) < 15
-    trigger extremes at "Hub" when count(stations within 1km where bikes < 8 or docks < 15) >= 44
-    """
-  stdout = """
-    fired  three-low   Hub
-    fired  spare       Hub
-    quiet  dregs       Hub
-    fired  best-low    Hub
-    quiet  worst-high  Hub
-    fired  extremes    Hub
-
-    """
-  expect_results(stations, triggers, stdout)
-}
+// ---- Averages
 
 test "an average is exact, and is shared among just the neighbors that pass" with scenarios {
   triggers = """
@@ -416,25 +491,6 @@ test "an average is exact, and is shared among just the neighbors that pass" wit
     quiet  tie   Hub
     fired  fill  Hub
     fired  avg   Hub
-
-    """
-  expect_results(hub_stations, triggers, stdout)
-}
-
-test "an average with no value gets the remark that a minimum would" with scenarios {
-  triggers = """
-    trigger alone at "Far" when avg(bikes within 300m) >= 0
-    trigger alone-too at "Far" when avg(bikes within 300m where capacity > 0) >= 0
-    trigger none-pass at "Hub" when avg(bikes within 300m where capacity > 50) == 0
-    trigger negated at "Hub" when not avg(bikes within 300m where capacity > 50) == 0
-    trigger closed at "Hub" when avg(bikes / capacity within 250m) < 1
-    """
-  stdout = """
-    quiet  alone      Far  no neighbors in reach of "Far"
-    quiet  alone-too  Far  no neighbors in reach of "Far"
-    quiet  none-pass  Hub  no neighbors of "Hub" pass the filter
-    fired  negated    Hub  no neighbors of "Hub" pass the filter
-    quiet  closed     Hub  division by zero at "Closed"
 
     """
   expect_results(hub_stations, triggers, stdout)
@@ -490,23 +546,6 @@ test "averages at every station, and inside other numbers" with scenarios {
   expect_results(stations, triggers, stdout)
 }
 
-test "an average of stations, or with no distance, is a mistake" with scenarios {
-  of_stations = """
-    trigger fine at "Hub" when avg(bikes within 300m) > 0
-    trigger bad at "Hub" when avg(stations within 300m) > 0
-    """
-  no_distance = """
-    trigger fine at "Hub" when avg(docks within 1km where capacity > 0) > 0
-
-    trigger bad at "Hub" when avg(bikes) > 0
-    """
-  with_example(() => {
-    write_file("stations", hub_stations)
-    expect_mistake(run_triggers(of_stations), "triggers:2:")
-    expect_mistake(run_triggers(no_distance), "triggers:3:")
-  })
-}
-
 test "an offline neighbor has one count in an average's total and in how many share it"
     with scenarios {
   triggers = """
@@ -531,64 +570,41 @@ test "an offline neighbor has one count in an average's total and in how many sh
   expect_results(hub_stations, triggers, stdout)
 }
 
-const thin = "trigger thin at every station when sum(bikes within 500m) < 10\n"
+// ---- Depots and outages
 
-fn expect_refusal(stations: Str, triggers: Str, stderr: Str) {
-  with_example(() => {
-    write_file("stations", stations)
-    expect run_triggers(triggers) == CommandResult { exit_code: 1, stderr }
-  })
-}
-
-test "ditto marks in an ignored column don't swallow a station" with scenarios {
-  stations = """
-    name,latitude,longitude,capacity,bikes,note
-    A,0,0,20,1,new
-    B,0,0,20,2,"
-    C,0,0,20,18,"
-
-    """
-  expect_refusal(stations, thin, "stations:3: a quote isn't closed\n")
-}
-
-test "an open quote is reported on its own line, and not at the next quote" with scenarios {
-  stations = """
+test "plain numbers are settled beside dozens of offline stations" with scenarios {
+  var stations = """
     name,latitude,longitude,capacity,bikes
-    "Main St, North,0,0,20,1
-    B,0,0,20,1
-    C,0,0,20,1
-    "Pier, East",0,0,20,1
+    Hub,40.7,-74.0,20,1
+    K1,40.7005,-74.0,20,0
+    K2,40.701,-74.0,20,1
+    K3,40.7015,-74.0,20,2
+    K4,40.702,-74.0,20,18
 
     """
-  expect_refusal(stations, thin, "stations:2: a quote isn't closed\n")
-}
-
-test "a quoted cell may hold commas and quotes" with scenarios {
-  stations = """
-    name,latitude,longitude,capacity,bikes,note
-    "Main St, North",0,0,20,1,"new, by the pier"
-    B,0,0,20,2,\"\"\"\"
-    C,0,0,20,18,""
-
-    """
-  stdout = """
-    quiet  thin  Main St, North
-    quiet  thin  B
-    fired  thin  C
-
-    """
-  expect_results(stations.replace("\n", "\r\n"), thin, stdout)
-}
-
-// A hub with one neighbor that holds these bikes, and offline ones with these capacities.
-fn beside_offline(known_bikes: Int, capacities: [Int]) -> Text {
-  var stations = "name,latitude,longitude,capacity,bikes\nHub,0,0,20,1\n"
-  stations.add("Known,0.001,0,20,{known_bikes}\n")
-  for at, capacity in capacities {
-    stations.add("N{at + 1},0.002,0.{(at + 1).zero_pad(4)},{capacity},offline\n")
+  for at in 0..40 {
+    (north, west) = (7000 + at % 8 * 2, (3 + at / 8 * 3).zero_pad(4))
+    stations.add("Out {at + 1},40.{north},-74.{west},20,offline\n")
   }
 
-  stations
+  triggers = """
+    trigger three-low at "Hub" when bikes <= 2 and count(stations within 1km where bikes <= 2) >= 3
+    trigger spare at "Hub" when sum(bikes - 10 within 1km where bikes > 10) >= 8
+    trigger dregs at "Hub" when sum(bikes within 1km where bikes < 5) > 163
+    trigger best-low at "Hub" when max(bikes within 1km where bikes < 5) < 5
+    trigger worst-high at "Hub" when min(bikes within 1km where docks < 6) < 15
+    trigger extremes at "Hub" when count(stations within 1km where bikes < 8 or docks < 15) >= 44
+    """
+  stdout = """
+    fired  three-low   Hub
+    fired  spare       Hub
+    quiet  dregs       Hub
+    fired  best-low    Hub
+    quiet  worst-high  Hub
+    fired  extremes    Hub
+
+    """
+  expect_results(stations, triggers, stdout)
 }
 
 fn names_up_to(prefix: Str, last: Size) -> Text {
@@ -630,17 +646,11 @@ test "offline depots don't block a settled average" with scenarios {
   expect_results(beside_offline(3, capacities), triggers, stdout)
 }
 
-// This takes most of the search's limit, so it can't spare any for the probe.
-test "a depot doesn't cut short a search that settles the trigger" with scenarios {
-  triggers = """
-    trigger t at "Hub"
-      when bikes of "N1" * bikes of "N2" == bikes of "N2" * bikes of "N1"
-        or count(stations within 500m where capacity > 100 and bikes > 75) >= 1
-    """
-  expect_results(beside_offline(3, [80, 80, 150]), triggers, "fired  t  Hub\n")
-}
-
+// "Hub" and 90 other stations of 10 to 40 docks, all offline and all within 1 km of it.
 const outage_stations: [u8] = embed "../test/outage.csv"
+
+// 150 stations of 10 to 40 docks in a square of 2 km, of which 91 are offline. All are within 3 km
+// of "S2", which is online, and those within 500 m of it count toward both of its averages.
 const district_stations: [u8] = embed "../test/district.csv"
 
 fn expect_all_offline_named(file: [u8], trigger: Str, heading: Str) {
@@ -663,20 +673,22 @@ test "a neighborhood against its district doesn't run out" with scenarios {
   expect_all_offline_named(district_stations, trigger, "uncertain  emptier  S2")
 }
 
-test "an unfinished trigger isn't blamed on a comment below it" with scenarios {
+// ---- The search's limit
+
+test "a search that gives up says so" with scenarios {
+  expect_results(
+    "name,latitude,longitude,capacity,bikes\n\"A \"\"1\"\"\",0,0,900000,offline",
+    "trigger t at every station when bikes * docks == docks * bikes",
+    "uncertain  t  A \"1\"  depends on offline \"A \"\"1\"\"\"; too many combinations to try them all\n",
+  )
+}
+
+// This takes most of the search's limit, so it can't spare any for the probe.
+test "a depot doesn't cut short a search that settles the trigger" with scenarios {
   triggers = """
-    trigger refill at every station
-      when bikes <
-
-    # Off for the winter:
-    # trigger beach at every station when docks < 3
-
+    trigger t at "Hub"
+      when bikes of "N1" * bikes of "N2" == bikes of "N2" * bikes of "N1"
+        or count(stations within 500m where capacity > 100 and bikes > 75) >= 1
     """
-  stderr = """
-    triggers:2:15: expected a number, `bikes`, `docks`, `capacity`, `sum`, `min`, `max`, `avg`, `count` or `(`, but found the end of the file
-        when bikes <
-                    ^
-
-    """
-  expect_refusal(hub_stations, triggers, stderr)
+  expect_results(beside_offline(3, [80, 80, 150]), triggers, "fired  t  Hub\n")
 }
