@@ -1,21 +1,11 @@
-import ./formula { Formula, Term }
+import ./formula { Term }
 import ./pool { Member }
-import ./shorthand { compare, mean_of, number, offline }
-
-const spans: List<Span> = offline([12])
-const always: Formula = compare(:bikes(0), :at_most, 12)
-const maybe: Formula = compare(:bikes(0), :at_least, 10)
+import ./shorthand { always, from_to, from_to_or_none, maybe, mean_of, number, one_offline }
 
 fn sure(value: Int) -> Member { :tested(always, number(value)) }
 fn open(value: Int) -> Member { :tested(maybe, number(value)) }
 
-fn range_of(members: [Member]) -> Range { mean_of(members, spans).range(spans) }
-
-fn from_to(low: Int, high: Int) -> Range { :between(Fraction.whole(low), Fraction.whole(high)) }
-
-fn from_to_or_none(low: Int, high: Int) -> Range {
-  :between_or_none(Fraction.whole(low), Fraction.whole(high))
-}
+fn range_of(members: [Member]) -> Range { mean_of(members, one_offline).range(one_offline) }
 
 test "only the neighbors that pass share the total" {
   expect range_of([sure(2), :tested(:negated(always), :no_value), sure(4)]) == from_to(3, 3)
@@ -39,6 +29,6 @@ test "an average has no value if none passes, or one that passes has none" {
 }
 
 test "dividing by an average that may be zero has a limit" {
-  inverse = Term.reciprocal(mean_of([sure(0), sure(0), open(1)], spans))
-  expect inverse.range(spans) == from_to_or_none(3, 3)
+  inverse = Term.reciprocal(mean_of([sure(0), sure(0), open(1)], one_offline))
+  expect inverse.range(one_offline) == from_to_or_none(3, 3)
 }

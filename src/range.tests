@@ -1,4 +1,4 @@
-fn from_to(low: Int, high: Int) -> Range { :between(Fraction.whole(low), Fraction.whole(high)) }
+import ./shorthand { from_to }
 
 // The claims say that a range is wide enough. This says that it's no wider than it has to be.
 test "both ends of a result are reached" {

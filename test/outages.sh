@@ -3,7 +3,11 @@
 # Each takes a second or two, and the limit leaves room for a slow machine.
 set -eu
 
-# The snapshots in REVIEWS.md.
+# Three snapshots of 2,000 stations with 10 to 40 docks, placed at random in a square of 10 km. They
+# differ in which stations are offline:
+#   scattered:  a tenth of them, picked at random
+#   district:   those in one corner that covers a tenth of the square
+#   everywhere: all of them
 python3 - <<'END'
 import random
 
