@@ -91,6 +91,11 @@ test "the other exit codes" with scenarios {
     expect run_command("triggers").exit_code == 2
     expect run_command("x stations")
       == CommandResult { exit_code: 2, stderr: "rebalance: \"x\": no such file or folder\n" }
+    expect run_command("triggers missing.csv") == CommandResult {
+      exit_code: 2,
+      stderr: "rebalance: \"missing.csv\": no such file or folder\n",
+    }
+
     process = start_command("triggers stations")
     process.close_output()
     expect process.wait_for_exit(1m) == 141
@@ -134,6 +139,29 @@ test "a quoted cell may hold commas and quotes" with scenarios {
 
     """
   expect_results(stations.replace("\n", "\r\n"), thin, stdout)
+}
+
+test "a spreadsheet's export is read, and a quote in a name is written twice" with scenarios {
+  rows: List<Text> = [
+    "\u{feff}Bikes, Name ,id,Capacity,Longitude,Latitude,ID",
+    "",
+    `OFFLINE,"The ""Old"" Pier",7, 9 ,2,1,x`,
+    "offline,Shut,8,0,2,1,y",
+    "3, Park ,9,9,2,1,z",
+  ]
+
+  triggers = """
+    trigger low at every station when bikes < 3
+    trigger pier at "Shut" when docks of "The ""Old"" Pier" >= 9
+    """
+  stdout = """
+    uncertain  low   The "Old" Pier  depends on offline "The ""Old"" Pier"
+    fired      low   Shut
+    quiet      low   Park
+    uncertain  pier  Shut            depends on offline "The ""Old"" Pier"
+
+    """
+  expect_results(rows.join("\r\n"), triggers, stdout)
 }
 
 test "a comment ends at a lone CR" with scenarios {
@@ -205,6 +233,22 @@ test "an unfinished trigger isn't blamed on a comment below it" with scenarios {
   expect_mistake(hub_stations, triggers, stderr)
 }
 
+test "a station's name has to match in case" with scenarios {
+  triggers = """
+    trigger fine at "Market St" when bikes < 2
+    trigger bad at "Market St" when bikes of "old mill" < 2
+    """
+  heading = `triggers:2:42: the snapshot has no station "old mill"`
+  expect_mistake_at(example_stations, triggers, heading)
+}
+
+test "a trigger's name can't be used twice, and a lone CR counts as a line" with scenarios {
+  first = "trigger low at every station when bikes < 2  # first\r"
+  second = "trigger low at every station when docks < 2\r"
+  heading = "triggers:2:9: there's already a trigger called `low`"
+  expect_mistake_at(example_stations, first + second, heading)
+}
+
 test "an average of stations, or with no distance, is a mistake" with scenarios {
   of_stations = """
     trigger fine at "Hub" when avg(bikes within 300m) > 0
@@ -222,6 +266,21 @@ test "an average of stations, or with no distance, is a mistake" with scenarios 
 test "a mistake in the snapshot is reported with its line" with scenarios {
   stations = "name,latitude,longitude,capacity,bikes\n,0,0,1,1"
   expect_mistake(stations, example_triggers, "stations:2: the station has no name\n")
+}
+
+test "only the snapshot's first mistake is reported, even if a trigger has one" with scenarios {
+  stations = """
+    name,latitude,longitude,capacity,bikes
+    A,0,0,10,10
+    B,0,0,10,11
+    C,0,0,10,
+
+    """
+  stderr = """
+    stations:3: bikes must be `offline` or a whole number from 0 to the capacity, 10, but it's "11"
+
+    """
+  expect_mistake(stations, `trigger bad at "Nowhere" when bikes = 2`, stderr)
 }
 
 test "ditto marks in an ignored column don't swallow a station" with scenarios {
@@ -290,7 +349,60 @@ test "a mistake anywhere in either file is reported with its line, and no result
   expect_mistake_at(damaged_rows, damaged_triggers, "stations:{row_line}:")
 }
 
+// ---- Arithmetic and logic
+
+test "arithmetic is exact, and operators bind in the usual order" with scenarios {
+  triggers = """
+    trigger order at "Market St" when 10 - 3 - 2 * -bikes == 9
+    trigger exact at "Market St" when 0.1 + 0.2 == 0.3 and bikes / 3 * 3 == 1
+    trigger logic at "Market St" when bikes == 1 or bikes == 2 and docks == 0
+    trigger denial at "Market St" when not bikes == 1 and docks == 0
+    """
+  stdout = """
+    fired  order   Market St
+    fired  exact   Market St
+    fired  logic   Market St
+    quiet  denial  Market St
+
+    """
+  expect_results(example_stations, triggers, stdout)
+}
+
 // ---- Offline stations
+
+test "an offline station has one count, which is whole" with scenarios {
+  triggers = """
+    trigger whole at "Old Mill" when bikes + docks == capacity
+    trigger halves at "Old Mill" when bikes < 5 or bikes >= 5
+    trigger odd at "Old Mill" when 2 * bikes == 7
+    """
+  stdout = """
+    fired  whole   Old Mill
+    fired  halves  Old Mill
+    quiet  odd     Old Mill
+
+    """
+  expect_results(example_stations, triggers, stdout)
+}
+
+test "a station isn't named if its part is settled, or it's too small to matter" with scenarios {
+  triggers = """
+    trigger both at "Market St" when bikes of "Aquarium" > 5 and bikes of "Old Mill" < 3
+    trigger settled at "Market St" when bikes of "Aquarium" > 10 or bikes of "Old Mill" < 3
+    trigger small at "Market St" when max(bikes within 5km where capacity < 20) > 10
+    trigger tall at "Ferry Pier" when max(bikes within 5km) > 10
+    trigger zero at "Market St" when (bikes - 1) / sum(bikes - 4 within 400m) > 0.5
+    """
+  stdout = """
+    uncertain  both     Market St   depends on offline "Old Mill", "Aquarium"
+    uncertain  settled  Market St   depends on offline "Old Mill"
+    uncertain  small    Market St   depends on offline "Old Mill"
+    uncertain  tall     Ferry Pier  depends on offline "Old Mill"
+    quiet      zero     Market St
+
+    """
+  expect_results(example_stations, triggers, stdout)
+}
 
 test "an offline neighbor only matters when the known counts leave it open" with scenarios {
   doubt = "uncertain  t  Market St  depends on offline \"Old Mill\"\n"
@@ -683,6 +795,22 @@ test "a search that gives up says so" with scenarios {
   )
 }
 
+test "a search gives up on a negation too, but not on a small station" with scenarios {
+  stations = "name,latitude,longitude,capacity,bikes\nA,0,0,900000,offline\nB,1,1,20,offline\n"
+  triggers = """
+    trigger same at "A" when bikes * docks == docks * bikes
+    trigger other at "A" when not bikes * docks == docks * bikes
+    trigger small at "B" when bikes * docks == docks * bikes
+    """
+  stdout = """
+    uncertain  same   A  depends on offline "A"; too many combinations to try them all
+    uncertain  other  A  depends on offline "A"; too many combinations to try them all
+    fired      small  B
+
+    """
+  expect_results(stations, triggers, stdout)
+}
+
 // This takes most of the search's limit, so it can't spare any for the probe.
 test "a depot doesn't cut short a search that settles the trigger" with scenarios {
   triggers = """
@@ -691,4 +819,41 @@ test "a depot doesn't cut short a search that settles the trigger" with scenario
         or count(stations within 500m where capacity > 100 and bikes > 75) >= 1
     """
   expect_results(beside_offline(3, [80, 80, 150]), triggers, "fired  t  Hub\n")
+}
+
+// ---- The limits that README.md gives
+
+test "`==` may name a station that's too small to matter, by the order of the rows" with scenarios {
+  known = "name,latitude,longitude,capacity,bikes\nHub,0,0,20,1\nKnown,0,0,20,12\n"
+  small = "Small,0,0,12,offline\n"
+  large = "Big,0,0,20,offline\nBigger,0,0,30,offline\n"
+  condition = each(
+    "max(bikes within 500m) == 12",
+    "max(bikes within 500m) != 12",
+    "min(-bikes within 500m) == -12",
+  )
+  trigger = "trigger t at \"Hub\" when {condition}"
+  doubt = "uncertain  t  Hub  depends on offline"
+  expect_results(known + small + large, trigger, "{doubt} \"Small\", \"Big\", \"Bigger\"\n")
+  expect_results(known + large + small, trigger, "{doubt} \"Big\", \"Bigger\"\n")
+}
+
+test "a count that appears twice runs out beside four offline stations" with scenarios {
+  trigger = `trigger t at "Hub" when max(bikes * docks within 500m) <= 100`
+  remark = "depends on offline {names_up_to("N", 4)}; too many combinations to try them all"
+  expect_results(beside_offline(3, [20, 20, 20]), trigger, "fired  t  Hub\n")
+  expect_results(beside_offline(3, [20, 20, 20, 20]), trigger, "uncertain  t  Hub  {remark}\n")
+}
+
+test "`not` may fire on a number that never has a value, with no remark" with scenarios {
+  stations = "name,latitude,longitude,capacity,bikes\nHub,0,0,20,1\nMill,0,0,12,offline\n"
+  trigger = `trigger t at "Hub" when not max(bikes / docks within 500m where docks == 0) > 1`
+  expect_results(stations, trigger, "fired  t  Hub\n")
+}
+
+test "a snapshot that's cut short inside its last count passes for a whole one" with scenarios {
+  stations = "name,latitude,longitude,capacity,bikes\nA,0,0,20,15\n"
+  trigger = "trigger t at every station when bikes < 2"
+  expect_results(stations, trigger, "quiet  t  A\n")
+  expect_results(stations.trim_suffix("5\n"), trigger, "fired  t  A\n")
 }
