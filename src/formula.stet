@@ -32,6 +32,12 @@ pub spec fn fits(counts: [Int], spans: [Span]) -> Bool {
     and every i in 0..spans.size { spans[i].low <= counts[i] <= spans[i].high }
 }
 
+// Whether each inner span is part of the outer one for the same station.
+pub spec fn lie_within(inner: [Span], outer: [Span]) -> Bool {
+  inner.size == outer.size
+    and every i, span in inner { outer[i].low <= span.low and span.high <= outer[i].high }
+}
+
 // The code panics at a station that's outside the snapshot, so its count here doesn't matter.
 pub spec fn bikes_at(station: Int, counts: [Int]) -> Ratio {
   ratio.whole(counts.get(station) else 0)
@@ -57,6 +63,13 @@ pub spec fn Formula.is_true(self, counts: [Int]) -> Bool {
     :negated(inner) => not inner.is_true(counts)
     :both(left, right) => left.is_true(counts) and right.is_true(counts)
     :either(left, right) => left.is_true(counts) or right.is_true(counts)
+  }
+}
+
+// Whether the formula gives this answer at all of the possible counts.
+pub spec fn is_always(formula: Formula, spans: [Span], answer: Bool) -> Bool {
+  every counts: List<Int> {
+    if fits(counts, spans) { formula.is_true(counts) == answer }
   }
 }
 

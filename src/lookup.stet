@@ -102,13 +102,18 @@ pub fn Lookup.extent_within(self, spans: [Span]) -> Extent {
   if possible.size == @shares.size { @extent } else { Extent.of(possible) }
 }
 
-// A count for each of these that can happen: the station is left out, it gives no value, it gives
-// the least that it can, and it gives the greatest.
-pub fn Lookup.extreme_counts(self) -> List<Int> {
-  var extremes: List<Share> = [:nothing, :no_value]
-  if @extent is :sometimes(values) | :always(values) and values.ends() is some((low, high)) {
-    extremes.append([:number(low), :number(high)])
-  }
+// A neighbor may be left out, give no value, or give the least or the greatest number that it can.
+pub type Extreme = left_out | no_value | least | greatest
 
-  extremes.filter_map(extreme => @shares.find(extreme))
+// The lowest count at which the neighbor does that, or none if it never does.
+pub fn Lookup.count_at(self, extreme: Extreme) -> Int? {
+  match extreme {
+    :left_out => @shares.find(:nothing)
+    :no_value => @shares.find(:no_value)
+    :least | :greatest => {
+      :sometimes(values) | :always(values) = @extent else return none
+      (low, high) = try values.ends()
+      @shares.find(:number(if extreme is :least { low } else { high }))
+    }
+  }
 }

@@ -1,65 +1,83 @@
-// Looks for counts that change a formula's answer, where all stations empty and all full don't.
-// It may need some of each, and a filtered number may need a count in between.
-import ./formula { Formula, Span, Term, fits }
-import ./lookup { Lookup }
+// Guesses counts for the offline neighbors in a formula's filtered numbers. Such a number may be
+// least or greatest at a count between empty and full.
+import ./formula { Formula, Span, Term, lie_within }
+import ./lookup { Extreme, Lookup }
 import ./mean { Mean }
-import ./pull { lie_within }
+
+// A station takes the first count that doesn't rule out the wanted answer. Where two comparisons
+// compete for the stations, it helps to begin with what the first one needs. That could be at
+// either end of this list, so it's tried in both orders.
+const first_order: List<Extreme> = [:greatest, :least, :no_value, :left_out]
+const second_order: List<Extreme> = first_order.reversed()
+
+// Gives each station that has a lookup a count, and returns the spans that are left, or none if it
+// gets stuck. It never goes back on a choice, so it's only a guess. But it's right for one
+// comparison of a plain number, whose estimate is exact.
+pub fn guess_counts(wanted: Bool, formula: Formula, spans: [Span]) -> List<Span>? {
+  claim if result is some(guessed) { lie_within(guessed, spans) }
+
+  lookups = in_formula(formula)
+  choose_in_turn(wanted, formula, spans, candidates(lookups, first_order))
+    else choose_in_turn(wanted, formula, spans, candidates(lookups, second_order))
+}
 
 // For each station, the counts at which one of its shares is at an extreme.
 type Candidates = Map<Size, List<Int>>
 
-// Pins the stations that push the formula just one way, gives each listed station in turn a count
-// that leaves room for the answer, and returns the spans that are left. The second step is a guess,
-// but it's right for one comparison of a plain number, whose estimate is exact. Returns none if it
-// gets stuck, or has nothing to narrow.
-pub fn toward(answer: Bool, formula: Formula, spans: [Span]) -> List<Span>? {
-  claim if result is some(narrowed) {
-    every counts: List<Int> {
-      if fits(counts, narrowed) { fits(counts, spans) }
-    }
-  }
-
-  pinned = pull.pin(answer, formula, spans)
-  lookups = in_formula(formula)
-  if lookups.is_empty() and pinned == spans { return none }
-
-  // Where two comparisons compete for the stations, it helps to begin with what the first one
-  // needs.
-  narrow(answer, formula, pinned, candidates(lookups, greatest_first: true))
-    else narrow(answer, formula, pinned, candidates(lookups, greatest_first: false))
-}
-
-fn candidates(lookups: [read Lookup], greatest_first: Bool) -> Candidates {
+fn candidates(lookups: [read Lookup], order: [Extreme]) -> Candidates {
   var found = Candidates()
   for lookup in lookups {
-    var extremes = lookup.extreme_counts()
-    if greatest_first { extremes.reverse() }
     edit counts = found.get_or_insert(lookup.station, [])
-    for count in extremes { counts.push_unique(count) }
+    for extreme in order {
+      if lookup.count_at(extreme) is some(count) { counts.push_unique(count) }
+    }
   }
 
   found
 }
 
-fn narrow(answer: Bool, formula: Formula, spans: [Span], choices: Candidates) -> List<Span>? {
-  claim if result is some(narrowed) { lie_within(narrowed, spans) }
+// Where a choice leaves the wanted answer.
+type Progress = reached | still_open | stuck
 
-  var narrowed = copy spans
+fn choose_in_turn(
+  wanted: Bool,
+  formula: Formula,
+  spans: [Span],
+  choices: Candidates,
+) -> List<Span>? {
+  claim if result is some(guessed) { lie_within(guessed, spans) }
+
+  var guessed = copy spans
   for station, counts in choices {
-    var estimate: Bool? = not answer
-    for count in counts {
-      if not (spans[station].low <= count <= spans[station].high) { continue }
-      narrowed[station] = Span { low: count, high: count }
-      estimate = formula.estimate(narrowed)
-      if estimate != (not answer) { break }
-    }
-
-    if estimate is some(found) {
-      return if found == answer { narrowed } else { none }
+    match choose(wanted, formula, station, counts, edit guessed) {
+      :reached => break
+      :still_open => {}
+      :stuck => return none
     }
   }
 
-  narrowed
+  guessed
+}
+
+// Sets the station to the first of the counts that doesn't rule out the wanted answer.
+fn choose(
+  wanted: Bool,
+  formula: Formula,
+  station: Size,
+  counts: [Int],
+  edit spans: List<Span>,
+) -> Progress {
+  claim lie_within(spans, old spans)
+
+  span = spans[station]
+  for count in counts {
+    if not (span.low <= count <= span.high) { continue }
+    spans[station] = Span { low: count, high: count }
+    answer = formula.estimate(spans) else return :still_open
+    if answer == wanted { return :reached }
+  }
+
+  :stuck
 }
 
 fn in_formula(formula: Formula) -> List<read Lookup> {

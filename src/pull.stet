@@ -1,6 +1,6 @@
 // Works out which way each offline station's count has to move to bring a formula to an answer.
 import ./blame
-import ./formula { Comparison, Formula, Span, Term }
+import ./formula { Comparison, Formula, Span, Term, lie_within }
 import ./mean { Mean }
 import ./range { Range }
 
@@ -25,11 +25,6 @@ pub fn pin(answer: Bool, formula: Formula, spans: [Span]) -> List<Span> {
   }
 
   pinned
-}
-
-pub spec fn lie_within(inner: [Span], outer: [Span]) -> Bool {
-  inner.size == outer.size
-    and every i, span in inner { outer[i].low <= span.low and span.high <= outer[i].high }
 }
 
 type Pulls { spans: [Span], by_station: Map<Size, Pull> = Map() }

@@ -1,7 +1,7 @@
 // Decides whether a formula is true for all of the possible counts, for none, or for some.
 import ./blame
-import ./formula { Formula, Span, fits }
-import ./probe
+import ./formula { Formula, Span, is_always }
+import ./search
 
 pub type Verdict = fired | quiet | uncertain(Doubt)
 
@@ -14,12 +14,6 @@ pub data Doubt {
 // since each of those makes a step slower. That's enough for every combination of three stations
 // with 20 docks.
 pub const default_effort = 30_000
-
-pub spec fn is_always(formula: Formula, spans: [Span], answer: Bool) -> Bool {
-  every counts: List<Int> {
-    if fits(counts, spans) { formula.is_true(counts) == answer }
-  }
-}
 
 // A verdict never says more than is true, and unless it gave up, it says no less. It never gives up
 // on what the known counts settle.
@@ -79,78 +73,22 @@ spec fn core_of(formula: Formula) -> Formula {
 fn examine(formula: Formula, spans: [Span], effort: Size) -> Verdict {
   claim result.is_right(formula, spans)
 
+  // The ranges of its terms settle most formulas.
   if formula.estimate(spans) is some(answer) { return certain(answer) }
+
   stations = blame.stations_behind(formula, spans)
   if stations.is_empty() { panic("only an unknown count can leave a formula unsettled") }
 
-  // Most uncertain formulas differ between all stations empty and all full, and need no search.
-  when_empty = answer_for(formula, spans.map(span => span.low), spans)
-  when_full = answer_for(formula, spans.map(span => span.high), spans)
-  if when_empty != when_full { return :uncertain(Doubt { stations, gave_up: false }) }
-
-  // The probe has splits of its own, so that a wrong guess can't keep the search from finishing.
-  var splits_left: Size = effort / stations.size, probe_splits_left = splits_left
-  if probe.toward(not when_empty, formula, spans) is some(narrowed)
-      and search(formula, narrowed, when_empty, edit probe_splits_left) is :exception {
-    return :uncertain(Doubt { stations, gave_up: false })
-  }
-
-  match search(formula, spans, when_empty, edit splits_left) {
-    :no_exception => certain(when_empty)
-    :exception => :uncertain(Doubt { stations, gave_up: false })
+  // The formula gives one answer with every station empty, so it's certain unless it can also give
+  // the other.
+  when_empty = search.answer_for(formula, spans.map(span => span.low), spans)
+  match search.look_for(not when_empty, formula, spans, max_splits: effort / stations.size) {
+    :impossible => certain(when_empty)
+    :found => :uncertain(Doubt { stations, gave_up: false })
     :gave_up => :uncertain(Doubt { stations, gave_up: true })
   }
 }
 
 fn certain(answer: Bool) -> Verdict {
   if answer { :fired } else { :quiet }
-}
-
-// The formula's answer for one choice of counts.
-fn answer_for(formula: Formula, counts: [Int], spans: [Span]) -> Bool {
-  proved require fits(counts, spans)
-  claim not is_always(formula, spans, not result)
-
-  exact = counts.map(count => Span { low: count, high: count })
-  formula.estimate(exact) else panic("known counts settle any formula")
-}
-
-type Finding = no_exception | exception | gave_up
-
-// Looks for counts at which the formula doesn't give the expected answer. It halves one station's
-// range at a time, until the estimate is settled in each piece.
-fn search(formula: Formula, spans: [Span], expected: Bool, edit splits_left: Size) -> Finding {
-  claim if result is :no_exception { is_always(formula, spans, expected) }
-  claim if result is :exception { not is_always(formula, spans, expected) }
-
-  if formula.estimate(spans) is some(answer) {
-    prove fits(spans.map(span => span.low), spans)
-    return if answer == expected { :no_exception } else { :exception }
-  }
-
-  if splits_left == 0 { return :gave_up }
-  splits_left -= 1
-  station = blame.stations_behind(formula, spans).max_by(at => spans[at].high - spans[at].low)
-    else panic("only an unknown count can leave a formula unsettled")
-  (lower, upper) = halves(spans, station)
-  finding = search(formula, lower, expected, edit splits_left)
-  if finding is :no_exception {
-    search(formula, upper, expected, edit splits_left)
-  } else {
-    finding
-  }
-}
-
-fn halves(spans: [Span], station: Size) -> (List<Span>, List<Span>) {
-  proved require station < spans.size and spans[station].low < spans[station].high
-  claim every counts: List<Int> {
-    fits(counts, spans) == (fits(counts, result.0) or fits(counts, result.1))
-  }
-
-  span = spans[station]
-  middle = span.low + (span.high - span.low) / 2
-  var lower = copy spans, upper = copy spans
-  lower[station] = Span { low: span.low, high: middle }
-  upper[station] = Span { low: middle + 1, high: span.high }
-  (lower, upper)
 }
