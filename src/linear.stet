@@ -22,21 +22,21 @@ type Weight = MapEntry<Size, Fraction>
 // What it means, once every station's count is given.
 pub spec fn Linear.value(self, counts: [Int]) -> Ratio? {
   add(
-    add(@constant.exact(), weighted(@weights.entry_list(), counts)),
+    add(@constant.exact(), weighted_sum(@weights.entry_list(), counts)),
     combined(:plus, @others, counts),
   )
 }
 
-spec fn share(station: Int, weight: Fraction, counts: [Int]) -> Ratio? {
+spec fn weighted_count(station: Int, weight: Fraction, counts: [Int]) -> Ratio? {
   multiply(bikes_at(station, counts), weight.exact())
 }
 
-spec fn shares(weights: [Weight], counts: [Int]) -> [Ratio?] {
-  weights.map(weight => share(weight.key, weight.value, counts))
+spec fn weighted_counts(weights: [Weight], counts: [Int]) -> [Ratio?] {
+  weights.map(weight => weighted_count(weight.key, weight.value, counts))
 }
 
-spec fn weighted(weights: [Weight], counts: [Int]) -> Ratio? {
-  fold(:plus, shares(weights, counts))
+spec fn weighted_sum(weights: [Weight], counts: [Int]) -> Ratio? {
+  fold(:plus, weighted_counts(weights, counts))
 }
 
 spec fn combined(operator: Operator, terms: [Term], counts: [Int]) -> Ratio? {
@@ -53,10 +53,10 @@ pub spec fn Linear.rises(self, from: [Int], to: [Int]) -> Bool {
 }
 
 spec fn weights_rise(weights: [Weight], from: [Int], to: [Int]) -> Bool {
-  every weight in weights { share_rises(weight.key, weight.value, from, to) }
+  every weight in weights { weighted_count_rises(weight.key, weight.value, from, to) }
 }
 
-spec fn share_rises(station: Int, weight: Fraction, from: [Int], to: [Int]) -> Bool {
+spec fn weighted_count_rises(station: Int, weight: Fraction, from: [Int], to: [Int]) -> Bool {
   sign = weight.exact().sign()
   (if sign > 0 { gains(station, from, to) }) and (if sign < 0 { gains(station, to, from) })
 }
@@ -133,8 +133,8 @@ pub fn Linear.add(edit self, take other: Linear) {
 
 fn add_weights(edit weights: Map<Size, Fraction>, more: [Weight]) {
   claim every counts: List<Int> {
-    weighted(weights.entry_list(), counts)
-      == add(weighted((old weights).entry_list(), counts), weighted(more, counts))
+    weighted_sum(weights.entry_list(), counts)
+      == add(weighted_sum((old weights).entry_list(), counts), weighted_sum(more, counts))
   }
 
   claim every from: List<Int> {
@@ -148,21 +148,23 @@ fn add_weights(edit weights: Map<Size, Fraction>, more: [Weight]) {
   for at, weight in more {
     // The weights so far have been added.
     invariant every counts: List<Int> {
-      weighted(weights.entry_list(), counts)
-        == add(weighted((old weights).entry_list(), counts), weighted(more[..at], counts))
+      weighted_sum(weights.entry_list(), counts)
+        == add(weighted_sum((old weights).entry_list(), counts), weighted_sum(more[..at], counts))
     }
 
     add_weight(edit weights, weight.key, weight.value)
     prove every counts: List<Int> {
-      weighted(weights.entry_list(), counts)
-        == add(weighted((old weights).entry_list(), counts), weighted(more[..at + 1], counts))
+      weighted_sum(weights.entry_list(), counts) == add(
+        weighted_sum((old weights).entry_list(), counts),
+        weighted_sum(more[..at + 1], counts),
+      )
     } by {
       next_weight(more, at, counts)
       algebra.associates(
         :plus,
-        weighted((old weights).entry_list(), counts),
-        weighted(more[..at], counts),
-        share(weight.key, weight.value, counts),
+        weighted_sum((old weights).entry_list(), counts),
+        weighted_sum(more[..at], counts),
+        weighted_count(weight.key, weight.value, counts),
       )
     }
   }
@@ -170,14 +172,16 @@ fn add_weights(edit weights: Map<Size, Fraction>, more: [Weight]) {
 
 fn add_weight(edit weights: Map<Size, Fraction>, station: Size, weight: Fraction) {
   claim every counts: List<Int> {
-    weighted(weights.entry_list(), counts)
-      == add(weighted((old weights).entry_list(), counts), share(station, weight, counts))
+    weighted_sum(weights.entry_list(), counts) == add(
+      weighted_sum((old weights).entry_list(), counts),
+      weighted_count(station, weight, counts),
+    )
   }
 
   claim every from: List<Int> {
     every to: List<Int> {
       if weights_rise((old weights).entry_list(), from, to)
-          and share_rises(station, weight, from, to) {
+          and weighted_count_rises(station, weight, from, to) {
         weights_rise(weights.entry_list(), from, to)
       }
     }
@@ -187,8 +191,10 @@ fn add_weight(edit weights: Map<Size, Fraction>, station: Size, weight: Fraction
   spec new_weight = total
   if total.sign() == 0 { _ = weights.swap_remove(station) } else { weights[station] = total }
   prove every counts: List<Int> {
-    weighted(weights.entry_list(), counts)
-      == add(weighted((old weights).entry_list(), counts), share(station, weight, counts))
+    weighted_sum(weights.entry_list(), counts) == add(
+      weighted_sum((old weights).entry_list(), counts),
+      weighted_count(station, weight, counts),
+    )
   } by {
     collects((old weights).entry_list(), station, weight, new_weight, counts)
   }
@@ -232,8 +238,8 @@ fn Linear.scaled(take self, factor: Fraction) -> Linear {
     .map(weight => Weight { key: weight.key, value: weight.value.times(factor) })
   add_weights(edit scaled.weights, weights)
   prove every counts: List<Int> {
-    weighted(scaled.weights.entry_list(), counts)
-      == multiply(weighted(@weights.entry_list(), counts), factor.exact())
+    weighted_sum(scaled.weights.entry_list(), counts)
+      == multiply(weighted_sum(@weights.entry_list(), counts), factor.exact())
   } by {
     scales_weights(@weights.entry_list(), factor, weights, counts)
   }

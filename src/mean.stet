@@ -1,7 +1,8 @@
 // A filtered average, written in terms of the counts that aren't known.
 //
-// A neighbor that may be left out moves both the total and how many share it, so dividing the range
-// of one by the range of the other would be too wide, and would block settled comparisons.
+// A neighbor that may be left out moves both the total and how many it's divided by, so dividing
+// the range of one by the range of the other would be too wide, and would block settled
+// comparisons.
 part proofs/mean
 
 import ./algebra { divide }
@@ -73,16 +74,17 @@ fn Mean.farthest(self, direction: Direction, extents: [Extent]) -> Fraction? {
     }
   }
 
-  var level = try @pulled(direction, extents, none)
+  var level = try @average_past(direction, extents, none)
   loop {
-    next = @pulled(direction, extents, level) else panic("some number is as far as the average")
+    next =
+      @average_past(direction, extents, level) else panic("some number is as far as the average")
     if direction.leads(next, level) { return level }
     level = next
   }
 }
 
 // The average if each neighbor does what moves it farthest past the level.
-fn Mean.pulled(self, direction: Direction, extents: [Extent], level: Fraction?) -> Fraction? {
+fn Mean.average_past(self, direction: Direction, extents: [Extent], level: Fraction?) -> Fraction? {
   claim every counts: List<Int> {
     if @lies_in(extents, counts) and level is none and result is none { @value(counts) is none }
   }
@@ -106,8 +108,8 @@ fn Mean.pulled(self, direction: Direction, extents: [Extent], level: Fraction?) 
     }
 
     spec (total_before, count_before) = (total.exact(), count)
-    pull = direction.pull(extent, level)
-    if pull is some(end) {
+    given = direction.farthest_share(extent, level)
+    if given is some(end) {
       total = total.plus(end)
       count += 1
     }
@@ -118,7 +120,7 @@ fn Mean.pulled(self, direction: Direction, extents: [Extent], level: Fraction?) 
       }
     } by {
       if @lies_in(extents, counts) {
-        if pull is some(end) {
+        if given is some(end) {
           counting_outdoes(
             self,
             at,
@@ -151,7 +153,7 @@ fn Mean.pulled(self, direction: Direction, extents: [Extent], level: Fraction?) 
 
 // The farthest number that a neighbor can give, or none if it may be left out and that number is
 // short of the level.
-fn Direction.pull(self, extent: Extent, level: Fraction?) -> Fraction? {
+fn Direction.farthest_share(self, extent: Extent, level: Fraction?) -> Fraction? {
   :sometimes(values) | :always(values) = extent else return none
   (low, high) = try values.ends()
   end = if self is :down { low } else { high }

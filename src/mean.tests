@@ -12,7 +12,7 @@ test "only the neighbors that pass share the total" {
   expect range_of([sure(2), :tested(always, :bikes(0))]) == from_to(1, 7)
 }
 
-test "a neighbor that may be left out counts only where it pulls the average farther" {
+test "a neighbor that may be left out counts only where it moves the average farther" {
   expect range_of([sure(6), open(6)]) == from_to(6, 6)
   expect range_of([sure(6), open(0), open(10)]) == from_to(3, 8)
 

@@ -2,7 +2,7 @@
 import ./blame
 import ./formula { Formula, Span, fits, is_always }
 import ./probe
-import ./pull
+import ./push
 
 pub type Finding = found | impossible | gave_up
 
@@ -17,7 +17,7 @@ pub fn look_for(wanted: Bool, formula: Formula, spans: [Span], max_splits: Size)
 
   // 2. Some need a few stations empty and the rest full, which takes too many splits in an outage.
   // So pin each station that pushes the formula just one way.
-  pinned = pull.pin(wanted, formula, spans)
+  pinned = push.pin(wanted, formula, spans)
 
   // 3. A filtered number may need counts in between, so guess those, and search what's left. This
   // has splits of its own, so that a wrong guess can't keep the last step from finishing.

@@ -40,11 +40,14 @@ proof fn next_part(operator: Operator, parts: [Linear], at: Int, counts: [Int]) 
 
 proof fn next_weight(weights: [Weight], at: Int, counts: [Int]) {
   require 0 <= at < weights.size
-  claim weighted(weights[..at + 1], counts)
-    == add(weighted(weights[..at], counts), share(weights[at].key, weights[at].value, counts))
+  claim weighted_sum(weights[..at + 1], counts) == add(
+    weighted_sum(weights[..at], counts),
+    weighted_count(weights[at].key, weights[at].value, counts),
+  )
 
-  next = share(weights[at].key, weights[at].value, counts)
-  prove shares(weights[..at + 1], counts) == shares(weights[..at], counts) + [next]
+  next = weighted_count(weights[at].key, weights[at].value, counts)
+  prove weighted_counts(weights[..at + 1], counts)
+    == weighted_counts(weights[..at], counts) + [next]
 }
 
 // The next part may join the open ones, or the constant.
@@ -92,25 +95,25 @@ proof fn collects(
       weight.exact()
     }
 
-  spec expected = add(weighted(weights, counts), share(station, weight, counts))
-  claim weighted(map_with_entry(weights, station, total), counts) == expected
+  spec expected = add(weighted_sum(weights, counts), weighted_count(station, weight, counts))
+  claim weighted_sum(map_with_entry(weights, station, total), counts) == expected
   claim if total.exact().sign() == 0 {
-    weighted(map_without_key(weights, station), counts) == expected
+    weighted_sum(map_without_key(weights, station), counts) == expected
   }
 
   at = map_index(weights, station)
-  before = shares(weights, counts)
-  prove if total.exact().sign() == 0 { share(station, total, counts) == ratio.whole(0) }
+  before = weighted_counts(weights, counts)
+  prove if total.exact().sign() == 0 { weighted_count(station, total, counts) == ratio.whole(0) }
 
   if at < 0 {
-    prove shares(map_with_entry(weights, station, total), counts)
-      == before + [share(station, total, counts)]
+    prove weighted_counts(map_with_entry(weights, station, total), counts)
+      == before + [weighted_count(station, total, counts)]
   } else {
     rest = fold(:plus, before.without(at))
-    prove expected == add(rest, share(station, total, counts)) by {
-      shares_add_up(station, weights[at].value, weight, total, counts)
+    prove expected == add(rest, weighted_count(station, total, counts)) by {
+      weighted_counts_add_up(station, weights[at].value, weight, total, counts)
       algebra.sum_without(before, at)
-      algebra.associates(:plus, rest, before[at], share(station, weight, counts))
+      algebra.associates(:plus, rest, before[at], weighted_count(station, weight, counts))
     }
 
     replaces(weights, station, total, counts)
@@ -118,9 +121,16 @@ proof fn collects(
   }
 }
 
-proof fn shares_add_up(station: Size, a: Fraction, b: Fraction, total: Fraction, counts: [Int]) {
+proof fn weighted_counts_add_up(
+  station: Size,
+  a: Fraction,
+  b: Fraction,
+  total: Fraction,
+  counts: [Int],
+) {
   require total.exact() == a.exact().plus(b.exact())
-  claim share(station, total, counts) == add(share(station, a, counts), share(station, b, counts))
+  claim weighted_count(station, total, counts)
+    == add(weighted_count(station, a, counts), weighted_count(station, b, counts))
 
   bikes = bikes_at(station, counts)
   ratio.times_distributes(a.exact(), b.exact(), bikes)
@@ -128,26 +138,26 @@ proof fn shares_add_up(station: Size, a: Fraction, b: Fraction, total: Fraction,
 
 proof fn replaces(weights: [Weight], station: Size, total: Fraction, counts: [Int]) {
   require map_index(weights, station) >= 0
-  claim weighted(map_with_entry(weights, station, total), counts) == add(
-    fold(:plus, shares(weights, counts).without(map_index(weights, station))),
-    share(station, total, counts),
+  claim weighted_sum(map_with_entry(weights, station, total), counts) == add(
+    fold(:plus, weighted_counts(weights, counts).without(map_index(weights, station))),
+    weighted_count(station, total, counts),
   )
 
   at = map_index(weights, station)
-  after = shares(map_with_entry(weights, station, total), counts)
-  prove after.without(at) == shares(weights, counts).without(at)
+  after = weighted_counts(map_with_entry(weights, station, total), counts)
+  prove after.without(at) == weighted_counts(weights, counts).without(at)
   algebra.sum_without(after, at)
 }
 
 // Moving the last weight into the gap doesn't change the total.
 proof fn swap_removes(weights: [Weight], station: Size, counts: [Int]) {
   require map_index(weights, station) >= 0
-  claim weighted(map_without_key(weights, station), counts)
-    == fold(:plus, shares(weights, counts).without(map_index(weights, station)))
+  claim weighted_sum(map_without_key(weights, station), counts)
+    == fold(:plus, weighted_counts(weights, counts).without(map_index(weights, station)))
 
   at = map_index(weights, station)
-  kept = shares(weights, counts).without(at)
-  moved = shares(map_without_key(weights, station), counts)
+  kept = weighted_counts(weights, counts).without(at)
+  moved = weighted_counts(map_without_key(weights, station), counts)
   if at == kept.size {
     prove moved == kept
   } else {
@@ -159,13 +169,15 @@ proof fn swap_removes(weights: [Weight], station: Size, counts: [Int]) {
 
 proof fn adds_by_parts(a: Linear, b: Linear, sum: Linear, counts: [Int]) {
   require sum.constant.exact() == a.constant.exact().plus(b.constant.exact())
-  require weighted(sum.weights.entry_list(), counts)
-    == add(weighted(a.weights.entry_list(), counts), weighted(b.weights.entry_list(), counts))
+  require weighted_sum(sum.weights.entry_list(), counts) == add(
+    weighted_sum(a.weights.entry_list(), counts),
+    weighted_sum(b.weights.entry_list(), counts),
+  )
   require sum.others == a.others + b.others
   claim sum.value(counts) == add(a.value(counts), b.value(counts))
 
   (in_a, in_b) =
-    (weighted(a.weights.entry_list(), counts), weighted(b.weights.entry_list(), counts))
+    (weighted_sum(a.weights.entry_list(), counts), weighted_sum(b.weights.entry_list(), counts))
   terms_in_two(:plus, a.others, b.others, counts)
   algebra.regroups(a.constant.exact(), b.constant.exact(), in_a, in_b)
   algebra.regroups(
@@ -183,21 +195,26 @@ proof fn scales_weights(weights: [Weight], factor: Fraction, scaled: [Weight], c
       and scaled[i].value.exact() == weight.value.exact().times(factor.exact())
   }
 
-  claim weighted(scaled, counts) == multiply(weighted(weights, counts), factor.exact())
+  claim weighted_sum(scaled, counts) == multiply(weighted_sum(weights, counts), factor.exact())
 
   prove every i, weight in weights {
-    shares(scaled, counts)[i] == multiply(shares(weights, counts)[i], factor.exact())
+    weighted_counts(scaled, counts)[i]
+      == multiply(weighted_counts(weights, counts)[i], factor.exact())
   } by {
     ratio.times_associates(bikes_at(weight.key, counts), weight.value.exact(), factor.exact())
   }
 
-  algebra.sum_scales(shares(weights, counts), factor.exact(), shares(scaled, counts))
+  algebra.sum_scales(
+    weighted_counts(weights, counts),
+    factor.exact(),
+    weighted_counts(scaled, counts),
+  )
 }
 
 proof fn scales_by_parts(a: Linear, factor: Fraction, scaled: Linear, counts: List<Int>) {
   require scaled.constant.exact() == a.constant.exact().times(factor.exact())
-  require weighted(scaled.weights.entry_list(), counts)
-    == multiply(weighted(a.weights.entry_list(), counts), factor.exact())
+  require weighted_sum(scaled.weights.entry_list(), counts)
+    == multiply(weighted_sum(a.weights.entry_list(), counts), factor.exact())
   require scaled.others.size == a.others.size
   require every i, term in a.others {
     scaled.others[i].value(counts) == multiply(term.value(counts), factor.exact())
@@ -205,7 +222,7 @@ proof fn scales_by_parts(a: Linear, factor: Fraction, scaled: Linear, counts: Li
 
   claim scaled.value(counts) == multiply(a.value(counts), factor.exact())
 
-  in_weights = weighted(a.weights.entry_list(), counts)
+  in_weights = weighted_sum(a.weights.entry_list(), counts)
   algebra.sum_scales(
     a.others.map(term => term.value(counts)),
     factor.exact(),
@@ -223,7 +240,7 @@ proof fn scales_by_parts(a: Linear, factor: Fraction, scaled: Linear, counts: Li
 proof fn lists_its_parts(number: Linear, multiples: [Term], counts: [Int]) {
   require multiples.size == number.weights.size
   require every i, weight in number.weights.entry_list() {
-    multiples[i].value(counts) == share(weight.key, weight.value, counts)
+    multiples[i].value(counts) == weighted_count(weight.key, weight.value, counts)
   }
 
   claim combined(:plus, number.others + multiples + [:constant(number.constant)], counts)
@@ -233,8 +250,9 @@ proof fn lists_its_parts(number: Linear, multiples: [Term], counts: [Int]) {
   }
 
   (in_others, in_weights) =
-    (combined(:plus, number.others, counts), weighted(number.weights.entry_list(), counts))
-  prove multiples.map(term => term.value(counts)) == shares(number.weights.entry_list(), counts)
+    (combined(:plus, number.others, counts), weighted_sum(number.weights.entry_list(), counts))
+  prove multiples.map(term => term.value(counts))
+    == weighted_counts(number.weights.entry_list(), counts)
   terms_in_two(:plus, number.others, multiples, counts)
   algebra.associates(:plus, in_others, in_weights, number.constant.exact())
   algebra.commutes(:plus, in_others, add(number.constant.exact(), in_weights))

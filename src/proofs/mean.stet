@@ -110,8 +110,8 @@ proof fn sums_keep_order(direction: Direction, a: Ratio, b: Ratio, c: Ratio, d: 
   if direction is :up { ratio.plus_keeps_order(a, c, b, d) }
 }
 
-// Whether some numbers with this total and count pull at least as hard as the first few neighbors.
-// With no level, none has been left out, so there are at least as many of them.
+// Whether some numbers with this total and count move the average at least as far as the first few
+// neighbors. With no level, none has been left out, so there are at least as many of them.
 spec fn Mean.is_outdone(
   self,
   at: Int,
