@@ -5,7 +5,7 @@ import printf
 import unicode
 import ./parser
 import ./report
-import ./snapshot
+import ./snapshot_file
 
 // Says whether each trigger is fired, quiet or uncertain, given a snapshot of the stations.
 data Options {
@@ -21,14 +21,14 @@ type Failure = mistake(Text) | read_failed(Text) | write_failed(Text)
 fn run(options: Options) {
   // A mistake in either file means that no trigger gets a result.
   claim before io.with_stdout(_) {
-    snapshot.read(_) returned _ and parser.parse(_, _) returned _
+    snapshot_file.read(_) returned _ and parser.parse(_, _) returned _
   }
 
   claim if fails Failure.mistake(_) { io.printed() == "" }
 
   // Otherwise, what's printed is the table of the outcomes that `report.run` gave.
   claim if succeeds {
-    any snapshot.read(_) returned city {
+    any snapshot_file.read(_) returned city {
       any parser.parse(_, _) returned parsed {
         any report.run(ran, ran_on, _) returned outcomes {
           any report.table(listed, _) returned text {
@@ -44,7 +44,7 @@ fn run(options: Options) {
 
   source = with_lf_line_ends(read(options.triggers))
   rows = read(options.snapshot)
-  stations = snapshot.read(rows) catch e {
+  stations = snapshot_file.read(rows) catch e {
     fail Failure.mistake(
       printf.replace_control_chars("{options.snapshot.path()}:{e.line}: {e.message}")
     )

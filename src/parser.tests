@@ -1,9 +1,10 @@
 import random
 import ./draw
+import ./snapshot_file
 
 const stations = "name,latitude,longitude,capacity,bikes\nA,0,0,9,1\n\"The \"\"B\"\" #2\",0,0,9,1\n"
 
-fn triggers_in(text: Str) -> List<Trigger> { parse(text, snapshot.read(stations)) }
+fn triggers_in(text: Str) -> List<Trigger> { parse(text, snapshot_file.read(stations)) }
 
 fn condition(text: Str) -> Condition {
   triggers_in("trigger t at every station when {text}")[0].condition

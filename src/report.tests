@@ -3,6 +3,7 @@ import random
 import ./draw
 import ./model { Amount, Brackets, Dock, Question }
 import ./parser
+import ./snapshot_file
 import ./verdict { Doubt, default_effort }
 
 // The effort that lets the search make no splits.
@@ -14,7 +15,7 @@ const hub = Dock { north: 0, east: 0, capacity: 9, bikes: 0 }
 fn neighbor(capacity: Int, bikes: Int?) -> Dock { Dock { north: 1, east: 0, capacity, bikes } }
 fn offline(count: Size, docks: Int) -> List<Dock> { List.filled(count, neighbor(docks, none)) }
 
-fn snapshot_of(city: [Dock]) -> Snapshot { snapshot.read(model.city_file(city)) }
+fn snapshot_of(city: [Dock]) -> Snapshot { snapshot_file.read(model.city_file(city)) }
 
 fn run_file(triggers: Str, city: [Dock], effort: Size) -> List<Outcome> {
   stations = snapshot_of(city)

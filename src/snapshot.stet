@@ -1,8 +1,6 @@
-// The stations, as a CSV file describes them at one moment.
-import csv
-import unicode
+// The stations at one moment, and the counts that they may have.
 import ./formula { Span }
-import ./place { Latitude, Longitude, Place }
+import ./place { Place }
 
 pub type Count = Int where it >= 0
 
@@ -12,113 +10,13 @@ pub data Station { name: Text, place: Place, capacity: Count, bikes: Count? }
 
 pub type Snapshot { pub readonly stations: List<Station>, by_name: Map<Text, Size> }
 
-pub data Mistake { line: Int, message: Text }
+pub fn Snapshot.new() -> Snapshot { Snapshot { stations: [], by_name: Map() } }
 
-const columns: List<Text> = ["name", "latitude", "longitude", "capacity", "bikes"]
+pub fn Snapshot.add(edit self, take station: Station) {
+  require @find(station.name) is none
 
-pub fn read(text: Str) -> Snapshot {
-  read_rows(text) catch csv.ParseError(e) {
-    fail Mistake { line: e.line, message: "{e.kind.message()}" }
-  }
-}
-
-// Reads a row from each line that isn't blank. CSV lets a quoted cell run on to later lines, but
-// then two stray quotes would swallow the rows between them.
-type Rows { lines: List<Str>, lines_read: Size = 0, reader: csv.LineReader, line: Size = 1 }
-
-fn Rows.new(text: Str) -> Rows {
-  var reader = csv.line_reader(',')
-  reader.max_row_bytes = text.size + 1  // A line may be of any length.
-  Rows { lines: text.lines(), reader }
-}
-
-fn Rows.next(edit self) -> Bool {
-  while @lines.get(@lines_read) is some(text) {
-    @lines_read += 1
-    var found = @reader.add_line(text)
-    if @reader.is_mid_row() { found = @reader.end() }
-    if found is :need_input { continue }
-    @line = @lines_read
-    if found is :invalid(kind) { fail csv.ParseError { line: @line, kind } }
-    return true
-  }
-
-  false
-}
-
-// The header is read here, since `csv.named_reader` refuses any name that's repeated, even if it's
-// one to ignore.
-fn read_rows(text: Str) -> Snapshot {
-  var rows = Rows(text)
-  header: List<Text> = if rows.next() {
-    rows.reader.row.map(name => name.trim().lower_ascii())
-  } else {
-    []
-  }
-
-  for column in columns {
-    match header.count(name => name == column) {
-      0 => fail mistake(
-        rows.line,
-        "the header has no `{column}` column. It needs {columns.join(", ")}",
-      )
-      1 => {}
-      else => fail csv.ParseError { line: rows.line, kind: :duplicate_column }
-    }
-  }
-
-  var stations = List<Station>(), by_name = Map<Text, Size>()
-  while rows.next() {
-    if rows.reader.row.size != header.size {
-      fail csv.ParseError { line: rows.line, kind: :wrong_cell_count }
-    }
-
-    station = read_station(Row { header, cells: rows.reader.row, line: rows.line })
-    if by_name.has(station.name) {
-      fail mistake(rows.line, "\"{station.name}\" is listed twice")
-    }
-
-    by_name[station.name] = stations.size
-    stations.push(station)
-  }
-
-  Snapshot { stations, by_name }
-}
-
-type Row { header: [Text], cells: [Text], line: Int } where cells.size == header.size
-
-fn read_station(row: Row) -> Station {
-  name = cell(row, "name")
-  if name.is_empty() { fail mistake(row.line, "the station has no name") }
-  latitude = cell(row, "latitude").to_float().map(degrees => Latitude.of(degrees))
-  longitude = cell(row, "longitude").to_float().map(degrees => Longitude.of(degrees))
-  some(some(north)) = latitude else fail bad_cell(row, "latitude", "a number from -90 to 90")
-  some(some(east)) = longitude else fail bad_cell(row, "longitude", "a number from -180 to 180")
-  place = Place { latitude: north, longitude: east }
-  capacity = read_count(cell(row, "capacity"))
-    else fail bad_cell(row, "capacity", "a whole number, 0 or more")
-  if cell(row, "bikes").equals_no_case_ascii("offline") {
-    return Station { name, place, capacity, bikes: none }
-  }
-
-  if read_count(cell(row, "bikes")) is some(bikes) and bikes <= capacity {
-    return Station { name, place, capacity, bikes }
-  }
-
-  fail bad_cell(row, "bikes", "`offline` or a whole number from 0 to the capacity, {capacity}")
-}
-
-fn read_count(text: Str) -> Count? { Count.of(try text.to_int()) }
-
-fn cell(row: Row, column: Str) -> Text {
-  at = row.header.find_where(name => name == column) else panic("the header was checked")
-  unicode.trim(row.cells[at])
-}
-
-fn mistake(line: Int, message: Str) -> Mistake { Mistake { line, message } }
-
-fn bad_cell(row: Row, column: Str, wanted: Str) -> Mistake {
-  mistake(row.line, "{column} must be {wanted}, but it's \"{cell(row, column)}\"")
+  @by_name[station.name] = @stations.size
+  @stations.push(station)
 }
 
 pub fn Snapshot.find(self, name: Str) -> Size? { @by_name.get(name) }

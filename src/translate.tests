@@ -1,5 +1,6 @@
 import ./parser
 import ./shorthand { compare, number }
+import ./snapshot_file
 
 // These are on a line, 111 m apart.
 const stations = """
@@ -10,7 +11,7 @@ const stations = """
   """
 
 fn at_a(condition: Str) -> Translation {
-  city = snapshot.read(stations)
+  city = snapshot_file.read(stations)
   translate(
     parser.parse("trigger t at \"A\" when {condition}", city)[0].condition,
     0,
