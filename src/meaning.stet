@@ -4,6 +4,7 @@ import ./algebra { fold }
 import ./formula { Comparison }
 import ./range
 import ./ratio { Ratio }
+import ./reach { in_reach }
 import ./snapshot { Snapshot }
 import ./syntax { Aggregate, Condition, Number }
 
@@ -52,10 +53,10 @@ pub spec fn value(number: Number, here: Size, snapshot: Snapshot, counts: [Int])
     :sum(parts) => fold(:plus, parts.map(part => value(part, here, snapshot, counts)))
     :product(parts) => fold(:times, parts.map(part => value(part, here, snapshot, counts)))
     :nearby(aggregate, inner, meters) =>
-      aggregated(aggregate, values_at(inner, snapshot.in_reach(here, meters), snapshot, counts))
+      aggregated(aggregate, values_at(inner, in_reach(snapshot, here, meters), snapshot, counts))
     :filtered(aggregate, inner, meters, filter) => aggregated(
       aggregate,
-      values_where(inner, filter, snapshot.in_reach(here, meters), snapshot, counts),
+      values_where(inner, filter, in_reach(snapshot, here, meters), snapshot, counts),
     )
   }
 }

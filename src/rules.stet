@@ -5,6 +5,7 @@ import ./formula { Comparison }
 import ./fraction { Fraction }
 import ./meaning { holds, value }
 import ./ratio
+import ./reach { in_reach }
 import ./settled { is_settled }
 import ./snapshot { Snapshot }
 import ./syntax { Aggregate, Condition, Number, Reading }
@@ -76,7 +77,7 @@ pub proof fn a_limit_is_never_blocked(
   condition = Condition.compared(total, comparison, :literal(limit))
 
   require comparison is not :equal | :unequal
-  require aggregate is :sum or snapshot.in_reach(here, meters).size > 0
+  require aggregate is :sum or in_reach(snapshot, here, meters).size > 0
   require are_kept(verdict, condition, here, snapshot)
 
   claim if is_always(true, condition, here, snapshot)
@@ -113,7 +114,7 @@ pub proof fn only_those_that_pass_can_spoil(
   snapshot: Snapshot,
   counts: [Int],
 ) {
-  neighbors = snapshot.in_reach(here, meters)
+  neighbors = in_reach(snapshot, here, meters)
 
   require every neighbor in neighbors {
     if holds(filter, neighbor, snapshot, counts) {
@@ -150,7 +151,7 @@ pub proof fn an_average_is_a_sum_over_a_count(
     value(:filtered(:sum, :literal(one), meters, filter), here, snapshot, counts),
   )
 
-  neighbors = snapshot.in_reach(here, meters)
+  neighbors = in_reach(snapshot, here, meters)
   meaning.as_many_pass(number, :literal(one), filter, neighbors, snapshot, counts)
   algebra.sum_of_ones(meaning.values_where(:literal(one), filter, neighbors, snapshot, counts))
 }

@@ -7,6 +7,7 @@ import ./formula { Comparison, gains }
 import ./meaning { compares, value }
 import ./range { is_nonnegative, keeps_sign }
 import ./ratio { Ratio }
+import ./reach { in_reach }
 import ./snapshot { Snapshot }
 import ./syntax { Condition, Number }
 
@@ -73,7 +74,7 @@ pub spec fn rises(number: Number, here: Size, snapshot: Snapshot, from: [Int], t
       rises(part, here, snapshot, from, to) and is_nonnegative(value(part, here, snapshot, from))
     }
     :nearby(aggregate, inner, meters) => {
-      neighbors = snapshot.in_reach(here, meters)
+      neighbors = in_reach(snapshot, here, meters)
       (aggregate is :sum or neighbors.size > 0)
         and every neighbor in neighbors { rises(inner, neighbor, snapshot, from, to) }
     }

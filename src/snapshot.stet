@@ -21,37 +21,6 @@ pub fn Snapshot.add(edit self, take station: Station) {
 
 pub fn Snapshot.find(self, name: Str) -> Size? { @by_name.get(name) }
 
-// The other stations within a distance of this one.
-pub fn Snapshot.neighbors(self, center: Size, meters: F64) -> List<Size> {
-  claim result == @in_reach(center, meters)
-
-  here = @stations[center].place
-  var found = List<Size>()
-  for index, station in @stations {
-    if index != center and here.is_within(meters, station.place) { found.push(index) }
-  }
-
-  found
-}
-
-pub spec fn Snapshot.in_reach(self, center: Size, meters: F64) -> [Size] {
-  opaque
-  @in_reach_before(@stations.size, center, meters)
-}
-
-spec fn Snapshot.in_reach_before(self, end: Int, center: Size, meters: F64) -> [Size] {
-  decreases end
-
-  here = @stations.get(center) else return []
-  last = @stations.get(end - 1) else return []
-  earlier = @in_reach_before(end - 1, center, meters)
-  if end - 1 != center and here.place.is_within(meters, last.place) {
-    earlier + [Size(end - 1)]
-  } else {
-    earlier
-  }
-}
-
 // The bikes that each station may hold.
 pub fn Snapshot.spans(self) -> List<Span> {
   claim every counts: List<Int> { formula.fits(counts, result) == @allows(counts) }

@@ -8,6 +8,7 @@ import ./meaning
 import ./pool { Member, Pool }
 import ./range { Operator }
 import ./ratio { Ratio }
+import ./reach
 import ./settled
 import ./share { ExactShare }
 import ./snapshot { Snapshot }
@@ -227,7 +228,7 @@ fn Translator.number(edit self, number: Number, here: Size) -> Linear {
     :sum(parts) => linear.sum(@each_part(parts, here))
     :product(parts) => linear.product(@each_part(parts, here))
     :nearby(aggregate, inner, meters) => {
-      values = @at_each(inner, @snapshot.neighbors(here, meters))
+      values = @at_each(inner, reach.neighbors(@snapshot, here, meters))
       match aggregate {
         :sum => linear.sum(values)
         :min => linear.extreme(values, least: true) else @gap(:no_neighbors(here))
@@ -250,7 +251,7 @@ fn Translator.filtered(
   claim identical(@snapshot, old @snapshot)
   claim is_worth(result, :filtered(aggregate, number, meters, filter), here, @snapshot)
 
-  neighbors = @snapshot.neighbors(here, meters)
+  neighbors = reach.neighbors(@snapshot, here, meters)
   operator = operator_of(aggregate)
   var pool = Pool { operator }
   for at, neighbor in neighbors {
