@@ -101,7 +101,7 @@ pub fn Question.source(self, brackets: Brackets, needed: Int = 0) -> Text {
 }
 
 // Every way to fill the offline stations.
-pub fn worlds(city: [Dock]) -> List<List<Int>> {
+fn worlds(city: [Dock]) -> List<List<Int>> {
   var all: List<List<Int>> = [[]]
   for dock in city {
     var longer = List<List<Int>>()

@@ -3,7 +3,7 @@ import ./formula { Formula, Span, Term, fits }
 import ./height { Height }
 import ./lookup { Lookup }
 import ./range { Operator }
-import ./ratio { Ratio }
+import ./ratio
 import ./share { ExactShare, Extent, Share }
 
 pub data Pool {

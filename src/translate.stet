@@ -1,13 +1,13 @@
 // Turns a condition into a formula at one station, by filling in all that the snapshot knows.
 import ./algebra
-import ./formula { Comparison, Formula, Span, are_opposite, fits }
+import ./formula { Comparison, Formula, Span }
 import ./linear { Linear }
 import ./lookup { Lookup }
 import ./mean { Mean }
 import ./meaning
 import ./pool { Member, Pool }
 import ./range { Operator }
-import ./ratio { Ratio }
+import ./ratio
 import ./reach
 import ./settled
 import ./share { ExactShare }
