@@ -1,13 +1,38 @@
 # rebalance
 
-Runs bike-share dispatch triggers on a snapshot of stations. An offline station could hold anything
-from zero bikes to its capacity, so each trigger comes out as one of:
+This command tells a bike-share dispatcher when to send a van to move bikes. You write triggers, such
+as "this station is nearly empty, and its neighbors have few bikes between them", and run them on a
+snapshot of the stations. A station that's offline could hold anything from zero bikes to its
+capacity, so each trigger has one of three results:
 
-- **fired**: the condition holds whatever the offline stations hold.
-- **quiet**: it fails whatever they hold.
-- **uncertain**: neither could be shown. The result names the offline stations behind it.
+- It's **fired** if its condition holds whatever the offline stations hold.
+- It's **quiet** if its condition fails whatever they hold.
+- It's **uncertain** if neither could be shown. The result then names the offline stations behind it.
 
-Build it with `stet build`, and run it:
+## Running it
+The file examples/triggers.txt holds three triggers:
+
+    # Nearly empty, and the neighbors have few bikes between them.
+    trigger refill at every station
+      when bikes <= 2 and sum(bikes within 400m) < 10
+
+    # Old Mill is offline, but even if it's full the neighbors have only 16.
+    trigger event-day at "Market St"
+      when bikes / capacity < 0.25 and sum(bikes within 400m) < 20
+
+    trigger clear-docks at "Ferry Pier"
+      when docks == 0 and not (max(docks within 0.5km) > 10)
+
+The file examples/stations.csv is a snapshot of five stations, two of which are offline:
+
+    name,latitude,longitude,capacity,bikes
+    Market St,37.7900,-122.4000,20,1
+    City Hall,37.7920,-122.4000,15,4
+    Old Mill,37.7900,-122.3970,12,offline
+    Ferry Pier,37.8000,-122.3900,25,25
+    Aquarium,37.8020,-122.3900,10,offline
+
+From the top of the project, build the program with `stet build`, and then give it the two files:
 
     $ tmp/main examples/triggers.txt examples/stations.csv
     uncertain  refill       Market St   depends on offline "Old Mill"
@@ -18,31 +43,28 @@ Build it with `stet build`, and run it:
     fired      event-day    Market St
     fired      clear-docks  Ferry Pier
 
-It exits with 0 whatever the results, with 1 for a mistake in either file, with 2 for wrong arguments
-or a file that can't be read as UTF-8, and with 3 if the output couldn't be written.
+Each line gives a result, a trigger and a station. Market St's neighbors are City Hall and Old Mill,
+which have from 4 to 16 bikes between them. That may or may not be under 10, so `refill` is uncertain
+there. It's sure to be under 20, so `event-day` fires.
+
+The program exits with 0 whatever the results, with 1 for a mistake in either file, with 2 for wrong
+arguments or a file that can't be read as UTF-8, and with 3 if the output couldn't be written.
 
 ## The snapshot
-A CSV file with these columns, in any order. Others are ignored. Names have to be unique, locations
-are in degrees, and `bikes` is a count or the word `offline`. The last line needn't end with a line
-break.
-
-    name,latitude,longitude,capacity,bikes
-    Market St,37.7900,-122.4000,20,1
-    Old Mill,37.7900,-122.3970,12,offline
+A snapshot is a CSV file with the five columns above, in any order. Other columns are ignored. Names
+have to be unique, locations are in degrees, and `bikes` is a count or the word `offline`. The last
+line needn't end with a line break.
 
 A cell may be in double quotes, and can then hold commas, and `""` for a quote. In every column, and
 in the header, it has to close on the line where it opens. So a note can't run to a second line.
 
 ## Triggers
-
-    # Nearly empty, and the neighbors have few bikes between them.
-    trigger refill at every station
-      when bikes <= 2 and sum(bikes within 400m) < 10
+A trigger has a name, applies at one station or at every station, and has a condition. Line breaks
+don't matter, and `#` begins a comment. For a quote inside a station's name, write `""`.
 
     trigger spill-over at "Market St" when docks < 3 and docks of "Old Mill" < 3
 
-A trigger has a name, applies at one station or at every station, and has a condition. Line breaks
-don't matter, and `#` begins a comment. For a quote inside a station's name, write `""`.
+A condition is built from these parts:
 
 | Write | For |
 |-|-|
@@ -64,6 +86,7 @@ happened. So `bikes / sum(bikes within 1km) > 0.5` is quiet at an empty station,
 be zero.
 
 ## Filters
+A filter, written `where C`, limits a number to the neighbors that pass the condition C.
 
     # At least three open neighbors are nearly empty.
     trigger low-area at every station
@@ -113,9 +136,44 @@ and usually far more. If it runs out, the result is uncertain and adds "too many
 them all".
 
 An uncertain result names every station whose count could change the answer. It leaves out those in
-a part that's already settled, and those too small to affect the comparison of a minimum or a
-maximum. With a filter, or in a more tangled condition, it may also name an offline station that
-makes no difference.
+a part that's already settled, and those too small to affect a minimum or a maximum that's compared
+with a limit by `<`, `<=`, `>=` or `>`. With `==` or `!=`, with a filter, or in a more tangled
+condition, it may also name an offline station that makes no difference.
+
+## Limits
+- `max(bikes within 500m) == 12` can name an offline station of 12 docks beside a known 12, though
+  that station can't change the answer. Whether it does depends on the order of the snapshot's rows.
+  The same can happen with `!=` and with `min`.
+- `max(bikes * docks within 500m) <= 100` always holds beside stations of 20 docks. But it runs out
+  of combinations beside four that are offline, since each count appears twice.
+- A comparison can also run out beside four or more offline stations if it's certain only because
+  counts are whole. Examples are `2 * sum(bikes within 1km) == 41`, and a limit on a quotient that
+  turns on just how close to zero its divisor can come.
+- Beside one offline neighbor, `not max(bikes / docks within 500m where docks == 0) > 1` fires with
+  no remark, though the maximum never has a value. The neighbor is either left out or divides by zero.
+- A snapshot that's cut short inside its last count passes for a whole one, so 15 bikes may be read
+  as 1.
+
+## Speed
+Most triggers are quick. With 2,000 stations, a tenth of them offline, a trigger at every station
+takes under a second for a radius of 1 km, and about 5 seconds if the radius covers the city. These
+times were measured on such a city, with 10 to 40 docks at each station and about 60 neighbors within
+1 km:
+
+| Condition | A tenth offline | All offline |
+|-|-|-|
+| `bikes <= 2 and sum(bikes within 1km) < 600` | 0.1 s | 0.2 s |
+| `count(stations within 1km where bikes <= 2) >= 3` | 0.2 s | 0.7 s |
+| `avg(bikes / capacity within 1km where bikes > 0) < 0.5` | 0.6 s | 8 s |
+| `avg(bikes / capacity within 500m) < avg(bikes / capacity within 3km)` | 1.5 s | 5 s |
+
+A run has no time limit, and prints nothing until it's done. These can make it take a minute or more:
+
+- Many offline stations each push the condition both ways, as when one average is divided by another
+  in a wide outage. A minimum that's a divisor is slow there too.
+- Many results say "too many combinations". Each adds from a tenth of a second to over a second.
+- One sum, minimum, maximum, average or count is inside another.
+- A filter's radius takes in hundreds of offline stations that have 100 docks or more.
 
 ## What's proved, and what's tested
 The proofs begin once both files have been read. src/meaning.stet defines what a condition means, and
@@ -171,38 +229,27 @@ These are only tested, mostly by comparing random triggers with a model that tri
   to say that of any condition that simple comparisons don't settle.
 - That a result doesn't name more stations than it should.
 
-## Limits and speed
-Apart from filters, one kind of comparison is left to the search even if no count appears twice, so
-it can run out of combinations beside four or more offline stations. It's certain only because counts
-are whole, so that some values can't be reached. Examples are `2 * sum(bikes within 1km) == 41`, and
-a limit on a quotient that turns on just how close to zero its divisor can come.
+`stet prove --thorough` checks the proofs, and `stet test --thorough --scripts` runs the tests.
 
-With 2,000 stations, a tenth of them offline, a trigger at every station takes under a second for a
-radius of 1 km, and about 5 seconds if the radius covers the city. Here are some measured times, with
-10 to 40 docks at each station, and about 60 neighbors within 1 km:
+## A map of the code
+The modules are in src/. main.stet leads from the two files to the results in five steps:
 
-| Condition | A tenth offline | All offline |
-|-|-|-|
-| `bikes <= 2 and avg(bikes / capacity within 1km) > 0.5` | 0.2 s | 0.6 s |
-| `bikes / sum(bikes within 1km) > 0.5` | 0.1 s | 1.2 s |
-| `avg(bikes / capacity within 500m) < avg(bikes / capacity within 3km)` | 1.3 s | 4 s |
-| The same, with `20km` for `3km` | 5 s | 20 s |
+1. **Read the snapshot.** rows.stet splits the CSV file, and snapshot_file.stet makes a station of each
+   row. snapshot.stet holds them, and gives each a *span*, which is the counts that it may have.
+2. **Read the triggers.** parser.stet turns them into the conditions of syntax.stet.
+3. **Fill in what's known.** For each trigger at each station, report.stet has translate.stet turn the
+   condition into a *formula* (formula.stet), in which only the offline counts are left. reach.stet
+   finds the neighbors, and linear.stet collects like terms. A filtered number becomes a *pool* of
+   neighbors (pool.stet, or mean.stet for an average). What each one gives is its *share*
+   (share.stet), and lookup.stet lists an offline neighbor's share at each of its counts.
+4. **Decide.** verdict.stet first asks whether the *ranges* of the formula's terms settle it
+   (range.stet, on the exact numbers of fraction.stet, with height.stet to limit a quotient). If they
+   don't, blame.stet finds the stations behind that, and search.stet looks for a second answer. Before
+   it splits any spans, push.stet empties or fills each station that *pushes* the formula just one
+   way, and probe.stet guesses counts for filtered numbers.
+5. **Print.** report.stet words the verdicts as a table.
 
-Many offline stations that each push a condition both ways are left to the search, as when one
-average is divided by another, and so are those of a minimum that's a divisor. In a wide outage, that
-can take from 20 seconds to over a minute. Each search that runs out adds about a tenth of a second,
-or over a second with filtered averages of fractions, and an aggregate inside another multiplies the
-work by the number of neighbors. Either can add up to a minute or more. A run has no time limit, and
-nothing is printed until it's done.
-
-A plain filtered trigger on those 2,000 stations, with a radius of 1 km, takes under a second if each
-has 60 neighbors with up to 40 docks, and from half a second to 4 seconds with 250 neighbors of up to
-100 docks. Its time grows with the docks of the offline stations in reach. If every station has 100
-docks and is in reach of all the others, it takes from 5 seconds to half a minute.
-
-Twenty offline depots of 1,000 docks among those stations add a tenth or two of a second. If every
-station has 1,000 docks, it takes 1 to 3 seconds with 60 neighbors, and 40 to 100 with all in reach.
-
-A sum or an average of fractions such as `bikes / capacity` can take longer, if its limit is close to
-the usual value and offline neighbors may pass or fail. With those 250 neighbors, such a sum took 9
-seconds and such an average 12. With all in reach, they took 38 and 44.
+meaning.stet, settled.stet, rules.stet, ratio.stet and algebra.stet are only there for the claims, and
+src/proofs/ has the longer proofs. The tests of x.stet are in x.tests. They share model.tests, which
+is the slow model, draw.tests, which draws random cities and conditions, and shorthand.tests. The
+scripts in test/ run the built program. NOTES.md has the rules that any change must keep.

@@ -71,7 +71,15 @@ fn beside_offline(known_bikes: Int, capacities: [Int]) -> Text {
 
 // ---- The command
 
-test "the README's example" with scenarios {
+const readme: [u8] = embed "../README.md"
+
+// As README.md sets out a file or a session.
+fn indented(text: [u8]) -> Text {
+  lines = text.utf8_lossy().lines()
+  lines.map(line => if line.is_empty() { "\n" } else { "    {line}\n" }).join("")
+}
+
+test "the README's example runs as shown" with scenarios {
   stdout = """
     uncertain  refill       Market St   depends on offline "Old Mill"
     quiet      refill       City Hall
@@ -83,6 +91,11 @@ test "the README's example" with scenarios {
 
     """
   expect_results(example_stations, example_triggers, stdout)
+  expect readme.contains(indented(example_triggers))
+  expect readme.contains(indented(example_stations))
+  expect readme.contains(
+    indented("$ tmp/main examples/triggers.txt examples/stations.csv\n{stdout}")
+  )
 }
 
 test "the other exit codes" with scenarios {
