@@ -44,4 +44,5 @@ None.
 - A condition that's nested about 200 levels deep is refused, so that it can't overflow the stack.
 - For remarks, the known counts leave out an offline neighbor that fails the filter at each of its
   own counts. If it has over 1,000 docks, or the filter turns on another offline station, that may
-  go unnoticed. X may then make a remark there, and the line may not say that no neighbors pass.
+  go unnoticed. The filtered number may then make a remark there, and the line may not say that no
+  neighbors pass.

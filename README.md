@@ -173,7 +173,7 @@ A run has no time limit, and prints nothing until it's done. These can make it t
   in a wide outage. A minimum that's a divisor is slow there too.
 - Many results say "too many combinations". Each adds from a tenth of a second to over a second.
 - One sum, minimum, maximum, average or count is inside another.
-- A filter's radius takes in hundreds of offline stations that have 100 docks or more.
+- A filter's radius takes in hundreds of large offline stations, such as depots of 1,000 docks.
 
 ## What's proved, and what's tested
 The proofs begin once both files have been read. src/meaning.stet defines what a condition means, and
