@@ -11,7 +11,11 @@ pub fn read(text: Str) -> Snapshot {
   var reader = rows.Reader(text), stations = Snapshot()
   header = read_header(reader.next() else Row { line: 1, cells: [] })
   while reader.next() is some(row) {
-    station = read_station(header, row)
+    if row.cells.size != header.size {
+      fail row.mistake("a row has a different number of cells than the header")
+    }
+
+    station = read_station(Record { header, row })
     if stations.find(station.name) is not none {
       fail row.mistake("\"{station.name}\" is listed twice")
     }
@@ -22,11 +26,9 @@ pub fn read(text: Str) -> Snapshot {
   stations
 }
 
-// The names of the file's columns, which include each one that's needed just once.
-type Header { names: List<Text> }
-
-// `csv.named_reader` would refuse any name that's repeated, even if it's one to ignore.
-fn read_header(row: Row) -> Header {
+// Returns the names of the columns. `csv.named_reader` would refuse any name that's repeated, even
+// if it's one to ignore.
+fn read_header(row: Row) -> List<Text> {
   names = row.cells.map(name => name.trim().lower_ascii())
   for column in columns {
     match names.count(name => name == column) {
@@ -36,42 +38,40 @@ fn read_header(row: Row) -> Header {
     }
   }
 
-  Header { names }
+  names
 }
 
-fn read_station(header: Header, row: Row) -> Station {
-  if row.cells.size != header.names.size {
-    fail row.mistake("a row has a different number of cells than the header")
-  }
+// A row whose cells can be found by their columns' names.
+type Record { header: [Text], row: read Row } where row.cells.size == header.size
 
-  name = header.cell(row, "name")
-  if name.is_empty() { fail row.mistake("the station has no name") }
-  latitude = read_latitude(header.cell(row, "latitude"))
-    else fail header.bad_cell(row, "latitude", "a number from -90 to 90")
-  longitude = read_longitude(header.cell(row, "longitude"))
-    else fail header.bad_cell(row, "longitude", "a number from -180 to 180")
+fn read_station(record: Record) -> Station {
+  name = record.cell("name")
+  if name.is_empty() { fail record.row.mistake("the station has no name") }
+  latitude = read_latitude(record.cell("latitude"))
+    else fail record.bad_cell("latitude", "a number from -90 to 90")
+  longitude = read_longitude(record.cell("longitude"))
+    else fail record.bad_cell("longitude", "a number from -180 to 180")
   place = Place { latitude, longitude }
-  capacity = read_count(header.cell(row, "capacity"))
-    else fail header.bad_cell(row, "capacity", "a whole number, 0 or more")
-  count = header.cell(row, "bikes")
+  capacity = read_count(record.cell("capacity"))
+    else fail record.bad_cell("capacity", "a whole number, 0 or more")
+  count = record.cell("bikes")
   if count.equals_no_case_ascii("offline") { return Station { name, place, capacity, bikes: none } }
   if read_count(count) is some(bikes) and bikes <= capacity {
     return Station { name, place, capacity, bikes }
   }
 
-  wanted = "`offline` or a whole number from 0 to the capacity, {capacity}"
-  fail header.bad_cell(row, "bikes", wanted)
+  fail record.bad_cell("bikes", "`offline` or a whole number from 0 to the capacity, {capacity}")
 }
 
 fn read_latitude(text: Str) -> Latitude? { Latitude.of(try text.to_float()) }
 fn read_longitude(text: Str) -> Longitude? { Longitude.of(try text.to_float()) }
 fn read_count(text: Str) -> Count? { Count.of(try text.to_int()) }
 
-fn Header.cell(self, row: Row, column: Str) -> Str {
-  at = @names.find_where(name => name == column) else panic("the header was checked")
-  unicode.trim(row.cells[at])
+fn Record.cell(self, column: Str) -> Str {
+  at = @header.find_where(name => name == column) else panic("the header was checked")
+  unicode.trim(@row.cells[at])
 }
 
-fn Header.bad_cell(self, row: Row, column: Str, wanted: Str) -> Mistake {
-  row.mistake("{column} must be {wanted}, but it's \"{@cell(row, column)}\"")
+fn Record.bad_cell(self, column: Str, wanted: Str) -> Mistake {
+  @row.mistake("{column} must be {wanted}, but it's \"{@cell(column)}\"")
 }
